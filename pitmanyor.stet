@@ -1,0 +1,4 @@
+// Draws from an open-ended set of categories, in which popular ones grow and new ones keep
+// appearing. This is the hierarchical Pitman-Yor process.
+
+pub module
