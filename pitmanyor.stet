@@ -2,3 +2,8 @@
 // appearing. This is the hierarchical Pitman-Yor process.
 
 pub module
+
+import ./core/settings
+
+pub type Settings = settings.Settings
+pub type InvalidSettings = settings.InvalidSettings
