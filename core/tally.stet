@@ -1,0 +1,170 @@
+// One group's counts. It knows which group is its parent, but passing requests up is its caller's
+// job.
+
+import random { Rng }
+import ./clusters { Clusters }
+import ./settings { Settings }
+import ./weights { Weights }
+
+// A category of one process. Identifiers count up from 0, and are never used again.
+pub data Category { id: Int }
+
+// Where a use came from: it was observed in this group, or a child passed it up.
+pub type Source = observation | request
+
+type Entry { observations: Int, clusters: Clusters }
+
+// A category attracts a draw by (uses - clusters) + (1 - discount) * clusters. The two terms are
+// kept apart, in `joined` and `opened`, so that they're whole numbers, which neither drift nor
+// depend on the settings. Both have the same positions as `entries`.
+pub type Tally {
+  pub readonly parent: Size?,
+  pub settings: Settings,
+  pub readonly observations: Int = 0,
+  pub readonly uses: Int = 0,
+  pub readonly clusters: Int = 0,
+  entries: Map<Category, Entry> = Map(),
+  joined: Weights = Weights.new(),
+  opened: Weights = Weights.new(),
+}
+  claim every _, entry in @entries {
+    entry.clusters.uses > 0 and 0 <= entry.observations <= entry.clusters.uses
+  }
+  claim @observations == @entries.values().sum(entry => entry.observations)
+  claim @uses == @entries.values().sum(entry => entry.clusters.uses)
+  claim @clusters == @entries.values().sum(entry => entry.clusters.number)
+
+pub fn Tally.new(parent: Size?, settings: Settings) -> Tally { Tally { parent, settings } }
+
+pub fn Tally.has(self, category: Category) -> Bool { @entries.has(category) }
+
+// The categories that are in use, in no particular order.
+pub fn Tally.categories(self) -> List<Category> { @entries.keys() }
+
+pub fn Tally.category_count(self) -> Size { @entries.size }
+
+pub fn Tally.observations_of(self, category: Category) -> Int {
+  @entries.get(category)?.observations else 0
+}
+
+pub fn Tally.uses_of(self, category: Category) -> Int {
+  @entries.get(category)?.clusters.uses else 0
+}
+
+pub fn Tally.clusters_of(self, category: Category) -> Int {
+  @entries.get(category)?.clusters.number else 0
+}
+
+// The chance that the next draw opens a cluster, and so passes a request up.
+pub fn Tally.opening_chance(self) -> F64 { @settings.opening_chance(@uses, @clusters) }
+
+// The chance that the next draw joins one of this category's clusters.
+pub fn Tally.joining_chance(self, category: Category) -> F64 {
+  entry = @entries.get(category) else return 0.0
+  weight = @settings.weight(entry.clusters.uses, entry.clusters.number)
+  weight / (@settings.concentration + F64(@uses))
+}
+
+// Chooses a category for a draw that joins a cluster.
+pub fn Tally.choose(self, edit rng: Rng) -> Category {
+  require @uses > 0
+  claim @has(result)
+
+  repeats = @uses - @clusters
+  position = if rng.chance(F64(repeats) / @settings.weight(@uses, @clusters)) {
+    @joined.position_at(rng.below(repeats))
+  } else {
+    @opened.position_at(rng.below(@clusters))
+  }
+
+  @entries.key_at(position)
+}
+
+// Adds a use. It joins a cluster if it may and the category has one, and otherwise opens a cluster
+// and returns true.
+pub fn Tally.add(
+  edit self,
+  category: Category,
+  source: Source,
+  may_join: Bool,
+  edit rng: Rng,
+) -> Bool {
+  claim result == not (may_join and (old self).has(category))
+  claim @is_changed_by(old self, category, Int(source is :observation), 1, Int(result))
+
+  size_before = @entries.size
+  position =
+    @entries.position_or_insert(category, Entry { observations: 0, clusters: Clusters.new() })
+  if @entries.size > size_before {
+    @joined.push_zero()
+    @opened.push_zero()
+  }
+
+  edit entry = @entries.value_at(position)
+  entry.observations += Int(source is :observation)
+  @observations += Int(source is :observation)
+  @uses += 1
+  if may_join and entry.clusters.uses > 0 {
+    entry.clusters.join(@settings, edit rng)
+    @joined.add(position, 1)
+    return false
+  }
+
+  entry.clusters.open()
+  @opened.add(position, 1)
+  @clusters += 1
+  true
+}
+
+// Removes a use, and returns true if that closed a cluster. Uses of a category are interchangeable,
+// so the cluster is chosen without regard to the source.
+pub fn Tally.remove(edit self, category: Category, source: Source, edit rng: Rng) -> Bool {
+  proved require @has_use(category, source)
+  claim @is_changed_by(old self, category, -Int(source is :observation), -1, -Int(result))
+
+  position = @entries.position(category) else panic("only a use that was added is removed")
+  edit entry = @entries.value_at(position)
+  entry.observations -= Int(source is :observation)
+  @observations -= Int(source is :observation)
+  @uses -= 1
+  has_closed = entry.clusters.leave(edit rng)
+  if has_closed {
+    @opened.add(position, -1)
+    @clusters -= 1
+  } else {
+    @joined.add(position, -1)
+  }
+
+  if entry.clusters.uses == 0 {
+    @entries.swap_remove(category)
+    @joined.swap_remove(position)
+    @opened.swap_remove(position)
+  }
+
+  has_closed
+}
+
+pub spec fn Tally.has_use(self, category: Category, source: Source) -> Bool {
+  match source {
+    :observation => @observations_of(category) > 0
+    :request => @uses_of(category) > @observations_of(category)
+  }
+}
+
+// This category's three counts differ from `before` by these amounts, and no other's differ.
+pub spec fn Tally.is_changed_by(
+  self,
+  before: Tally,
+  category: Category,
+  observations: Int,
+  uses: Int,
+  clusters: Int,
+) -> Bool {
+  @parent == before.parent and every other: Category {
+    @observations_of(other)
+        == before.observations_of(other) + if other == category { observations } else { 0 }
+      and @uses_of(other) == before.uses_of(other) + if other == category { uses } else { 0 }
+      and @clusters_of(other)
+        == before.clusters_of(other) + if other == category { clusters } else { 0 }
+  }
+}
