@@ -1,0 +1,156 @@
+// Passes requests up a tree of groups, and takes them back. The tree is a list that starts with the
+// root, in which each group comes after its parent.
+
+part hierarchy_lemmas
+
+import random { Rng }
+import ./settings { Settings }
+import ./tally { Category, Source, Tally }
+
+pub fn add_group(edit groups: List<Tally>, parent: Size, settings: Settings) {
+  proved require is_balanced(groups) and parent < groups.size
+  claim is_balanced(groups)
+  claim identical(groups, old groups + [Tally.new(parent, settings)])
+
+  groups.push(Tally.new(parent, settings))
+}
+
+// Adds a use to a group. Each group from there up opens a cluster and passes a request on, until
+// one joins a cluster. That's `joins_at`, unless the category is fresh.
+pub fn add_use(
+  edit groups: [Tally],
+  group: Size,
+  category: Category,
+  source: Source,
+  joins_at: Size,
+  edit rng: Rng,
+) {
+  proved require group < groups.size
+  proved require is_balanced_but(groups, group, category, Int(source is :request))
+  claim is_balanced(groups)
+  claim observations_differ(groups, old groups, group, category, Int(source is :observation))
+
+  var at = group, from = source
+  loop {
+    invariant at < groups.size and is_balanced_but(groups, at, category, Int(from is :request))
+    invariant from is :request or (at == group and source is :observation)
+    invariant observations_differ(
+      groups,
+      old groups,
+      group,
+      category,
+      Int(source is :observation) - Int(from is :observation),
+    )
+    decreases at
+
+    spec before = groups
+    has_opened = groups[at].add(category, from, at <= joins_at, edit rng)
+    proof requests_after_change(before, groups, at)
+    if not has_opened { return }
+    at = groups[at].parent else return
+    from = :request
+  }
+}
+
+// Removes a use from a group. Each group that closes a cluster takes back its request.
+pub fn remove_use(
+  edit groups: [Tally],
+  group: Size,
+  category: Category,
+  source: Source,
+  edit rng: Rng,
+) {
+  proved require group < groups.size and groups[group].has_use(category, source)
+  proved require is_balanced(groups)
+  claim is_balanced_but(groups, group, category, Int(source is :request))
+  claim observations_differ(groups, old groups, group, category, -Int(source is :observation))
+
+  var at = group, from = source
+  loop {
+    invariant at <= group and is_tree(groups) and groups[at].has_use(category, from)
+    invariant from is :request or (at == group and source is :observation)
+    invariant observations_differ(
+      groups,
+      old groups,
+      group,
+      category,
+      Int(from is :observation) - Int(source is :observation),
+    )
+    invariant every index in 0..groups.size {
+      every other: Category {
+        missing_requests(groups, index, other)
+          == Int(index == group and other == category and source is :request)
+            - Int(index == at and other == category and from is :request)
+      }
+    }
+
+    decreases at
+
+    spec before = groups
+    has_closed = groups[at].remove(category, from, edit rng)
+    proof requests_after_change(before, groups, at)
+    if not has_closed { return }
+    at = groups[at].parent else return
+    from = :request
+    proof requests_cover_each_child(groups, at, category)
+  }
+}
+
+// Only the first group is a root, and each of the others comes after its parent.
+pub spec fn is_tree(groups: [Tally]) -> Bool {
+  groups.size > 0 and every index, group in groups {
+    if group.parent is some(parent) { parent < index } else { index == 0 }
+  }
+}
+
+// How many requests for this category a group's children have passed up. Each of their clusters
+// stands for one.
+pub spec fn requests_to(groups: [Tally], index: Int, category: Category) -> Int {
+  groups.sum(child => if child.parent is some(parent) and parent == index {
+    child.clusters_of(category)
+  } else {
+    0
+  })
+}
+
+// How far a group's count falls short of its observations plus its children's requests.
+pub spec fn missing_requests(groups: [Tally], index: Int, category: Category) -> Int {
+  require 0 <= index < groups.size
+
+  groups[index].observations_of(category)
+    + requests_to(groups, index, category)
+    - groups[index].uses_of(category)
+}
+
+// Every group's count of every category is its observations plus its children's requests.
+pub spec fn is_balanced(groups: [Tally]) -> Bool {
+  is_tree(groups) and every index in 0..groups.size {
+    every category: Category { missing_requests(groups, index, category) == 0 }
+  }
+}
+
+// The same, except that one group has yet to count this many requests for one category.
+pub spec fn is_balanced_but(groups: [Tally], group: Int, category: Category, missing: Int) -> Bool {
+  is_tree(groups) and every index in 0..groups.size {
+    every other: Category {
+      missing_requests(groups, index, other)
+        == if index == group and other == category { missing } else { 0 }
+    }
+  }
+}
+
+// The groups and their observations are as they were, but for this change to one count.
+pub spec fn observations_differ(
+  groups: [Tally],
+  before: [Tally],
+  group: Int,
+  category: Category,
+  change: Int,
+) -> Bool {
+  groups.size == before.size and every index in 0..groups.size {
+    groups[index].parent == before[index].parent and every other: Category {
+      groups[index].observations_of(other) - before[index].observations_of(other)
+        == if index == group and other == category { change } else { 0 }
+    }
+  }
+}
