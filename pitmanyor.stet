@@ -1,9 +1,198 @@
 // Draws from an open-ended set of categories, in which popular ones grow and new ones keep
 // appearing. This is the hierarchical Pitman-Yor process.
+//
+// A process is a tree of groups. A draw in a group either repeats one of that group's categories,
+// or passes a request up to its parent, which answers it with a draw of its own. The root answers a
+// request by inventing a category.
 
 pub module
 
+part laws
+
+import random { Rng }
+import ./core/hierarchy
 import ./core/settings
+import ./core/tally { Tally }
 
 pub type Settings = settings.Settings
 pub type InvalidSettings = settings.InvalidSettings
+pub type Category = tally.Category
+
+// A group of one process. Use it only with that process, or with a later copy of it.
+pub type Group { index: Size }
+
+pub Group is Equal
+
+// The group that every process starts with, and that all its other groups descend from.
+pub const root: Group = Group { index: 0 }
+
+// A group's counts, for one category or for all of them.
+pub data Counts {
+  // What was observed or drawn in the group itself, and hasn't been withdrawn.
+  observations: Int,
+  // Those, and the requests that its children passed up.
+  uses: Int,
+  // The requests that it passed up in turn. The root makes one for each category.
+  requests: Int,
+}
+
+pub type Refusal = unknown_category | not_observed
+
+pub Refusal is Shown {
+  fn text(self) -> Text {
+    match self {
+      :unknown_category => "the category has disappeared, or never existed"
+      :not_observed => "the group has no observation of that category"
+    }
+  }
+}
+
+pub type Process { groups: List<Tally>, next_id: Int }
+  // Every group's counts add up to its observations plus the requests that its children passed up.
+  claim hierarchy.is_balanced(@groups)
+  claim every category: Category {
+    if @groups[0].has(category) { category.id < @next_id }
+  }
+  // An identifier that's been used stays used.
+  claim every method { @next_id >= old @next_id }
+
+// Starts a process with no categories, and just the root group, which has these settings.
+pub fn Process.new(root_settings: Settings) -> Process {
+  claim every category: Category { not result.has(category) }
+
+  Process { groups: [Tally.new(none, root_settings)], next_id: 0 }
+}
+
+// Adds an empty group, which passes its requests up to `parent`.
+pub fn Process.add_group(edit self, parent: Group, group_settings: Settings) -> Group {
+  require @has_group(parent)
+  claim @has_group(result) and not (old self).has_group(result) and @parent(result) == parent
+  claim every category: Category { @counts(result, category).uses == 0 }
+  claim @keeps_observations(old self)
+
+  hierarchy.add_group(edit @groups, parent.index, group_settings)
+  Group { index: @groups.size - 1 }
+}
+
+pub fn Process.has_group(self, group: Group) -> Bool { group.index < @groups.size }
+
+// Every group, in the order that they were added, starting with the root.
+pub fn Process.all_groups(self) -> List<Group> {
+  List.filled_by(@groups.size, index => Group { index })
+}
+
+// Returns none for the root.
+pub fn Process.parent(self, group: Group) -> Group? {
+  require @has_group(group)
+
+  Group { index: try @groups[group.index].parent }
+}
+
+pub fn Process.settings(self, group: Group) -> Settings {
+  require @has_group(group)
+
+  @groups[group.index].settings
+}
+
+// Changes how a group grows from now on. Its counts stay as they are.
+pub fn Process.set_settings(edit self, group: Group, group_settings: Settings) {
+  require @has_group(group)
+  claim identical(@settings(group), group_settings) and @keeps_observations(old self)
+
+  @groups[group.index].settings = group_settings
+}
+
+// Whether a category is in use anywhere in the process.
+pub fn Process.has(self, category: Category) -> Bool { @groups[0].has(category) }
+
+// The number of categories that a group uses. The root uses all of them.
+pub fn Process.category_count(self, group: Group) -> Size {
+  require @has_group(group)
+
+  @groups[group.index].category_count()
+}
+
+// The categories that a group uses, with the most used first, and the oldest first among equals.
+pub fn Process.categories(self, group: Group) -> List<Category> {
+  require @has_group(group)
+
+  counted = @groups[group.index]
+  counted.categories().sorted_by(category => (-counted.uses_of(category), category.id))
+}
+
+// A group's counts of one category, which are 0 if it doesn't use it.
+pub fn Process.counts(self, group: Group, category: Category) -> Counts {
+  require @has_group(group)
+
+  counted = @groups[group.index]
+  Counts {
+    observations: counted.observations_of(category),
+    uses: counted.uses_of(category),
+    requests: counted.clusters_of(category),
+  }
+}
+
+// A group's counts, added up over all its categories.
+pub fn Process.totals(self, group: Group) -> Counts {
+  require @has_group(group)
+
+  counted = @groups[group.index]
+  Counts { observations: counted.observations, uses: counted.uses, requests: counted.clusters }
+}
+
+// Records an observation of a category that's never been seen, and returns that category.
+pub fn Process.observe_new(edit self, group: Group, edit rng: Rng) -> Category {
+  require @has_group(group)
+  claim not (old self).has_issued(result) and @has_issued(result)
+  claim @observations_differ(old self, group, result, 1)
+
+  category = Category { id: @next_id }
+  hierarchy.add_use(edit @groups, group.index, category, :observation, root.index, edit rng)
+  proof hierarchy.same_observations_same_categories(@groups, old @groups, category)
+  @next_id += 1
+  category
+}
+
+// Takes back one of a group's own observations or draws. The category disappears if that was the
+// last one in any group.
+pub fn Process.withdraw_category(edit self, group: Group, category: Category, edit rng: Rng)
+    fails Refusal {
+  require @has_group(group)
+  claim fails == ((old self).counts(group, category).observations == 0)
+  claim if succeeds {
+    @observations_differ(old self, group, category, -1)
+  } else {
+    identical(self, old self)
+  }
+
+  proof hierarchy.root_has_what_is_observed(@groups, category)
+  if not @has(category) { fail :unknown_category }
+  if @groups[group.index].observations_of(category) == 0 { fail :not_observed }
+  hierarchy.remove_use(edit @groups, group.index, category, :observation, edit rng)
+  proof hierarchy.same_observations_same_categories(@groups, old @groups, category)
+}
+
+// The claims above are written in terms of these definitions.
+
+// Whether this identifier has ever been given to a category.
+pub spec fn Process.has_issued(self, category: Category) -> Bool { category.id < @next_id }
+
+// The groups and their observations are as they were, but for this change to one count.
+pub spec fn Process.observations_differ(
+  self,
+  before: Process,
+  group: Group,
+  category: Category,
+  change: Int,
+) -> Bool {
+  hierarchy.observations_differ(@groups, before.groups, group.index, category, change)
+}
+
+// The groups that there were before have the same parents and observations.
+pub spec fn Process.keeps_observations(self, before: Process) -> Bool {
+  @groups.size >= before.groups.size and every index, was in before.groups {
+    @groups[index].parent == was.parent and every category: Category {
+      @groups[index].observations_of(category) == was.observations_of(category)
+    }
+  }
+}

@@ -27,3 +27,66 @@ proof fn requests_cover_each_child(groups: [Tally], index: Int, category: Catego
     }
   }
 }
+
+// The root has a category exactly when some group has an observation of it.
+pub proof fn root_has_what_is_observed(groups: [Tally], category: Category) {
+  require is_balanced(groups)
+  claim groups[0].has(category) == any group in groups { group.observations_of(category) > 0 }
+  claim every group in groups {
+    if group.has(category) { groups[0].has(category) }
+  }
+
+  prove every index in 0..groups.size {
+    if groups[index].has(category) { groups[0].has(category) }
+  } by {
+    use_reaches_root(groups, index, category)
+  }
+
+  if every group in groups { group.observations_of(category) == 0 } {
+    unobserved_is_unused(groups, 0, category)
+  }
+}
+
+// So a change to one category's observations neither adds nor removes any other category.
+pub proof fn same_observations_same_categories(after: [Tally], before: [Tally], changed: Category) {
+  require is_balanced(after) and is_balanced(before) and after.size == before.size
+  require every index in 0..after.size {
+    every other: Category {
+      other == changed
+        or after[index].observations_of(other) == before[index].observations_of(other)
+    }
+  }
+
+  claim every other: Category {
+    other == changed or after[0].has(other) == before[0].has(other)
+  } by {
+    root_has_what_is_observed(after, other)
+    root_has_what_is_observed(before, other)
+  }
+}
+
+proof fn use_reaches_root(groups: [Tally], index: Int, category: Category) {
+  require is_balanced(groups) and 0 <= index < groups.size
+  claim if groups[index].has(category) { groups[0].has(category) }
+  decreases index
+
+  if groups[index].parent is some(parent) {
+    requests_cover_each_child(groups, parent, category)
+    prove missing_requests(groups, parent, category) == 0
+    use_reaches_root(groups, parent, category)
+  }
+}
+
+// It's an induction from the last group back, since children come after their parents.
+proof fn unobserved_is_unused(groups: [Tally], first: Int, category: Category) {
+  require is_balanced(groups) and 0 <= first <= groups.size
+  require every group in groups { group.observations_of(category) == 0 }
+  claim every index in first..groups.size { not groups[index].has(category) }
+  decreases groups.size - first
+
+  if first < groups.size {
+    unobserved_is_unused(groups, first + 1, category)
+    prove requests_to(groups, first, category) == 0
+    prove missing_requests(groups, first, category) == 0
+  }
+}
