@@ -140,6 +140,53 @@ pub fn Process.totals(self, group: Group) -> Counts {
   Counts { observations: counted.observations, uses: counted.uses, requests: counted.clusters }
 }
 
+// The chance that a group's next draw is this category.
+pub fn Process.probability(self, group: Group, category: Category) -> F64 {
+  require @has_group(group)
+
+  hierarchy.probability(@groups, group.index, category)
+}
+
+// The chance that a group's next draw is a category that no group has.
+pub fn Process.novelty(self, group: Group) -> F64 {
+  require @has_group(group)
+
+  hierarchy.probability(@groups, group.index, none)
+}
+
+// Draws a category, and records it as an observation of the group.
+pub fn Process.draw(edit self, group: Group, edit rng: Rng) -> Category {
+  require @has_group(group)
+  claim (old self).has(result) or not (old self).has_issued(result)
+  claim @observations_differ(old self, group, result, 1)
+
+  joins_at = hierarchy.joining_group(@groups, group.index, edit rng)
+    else return @observe_new(group, edit rng)
+  category = @groups[joins_at].choose(edit rng)
+  proof hierarchy.root_has_what_is_observed(@groups, category)
+  hierarchy.add_use(edit @groups, group.index, category, :observation, joins_at, edit rng)
+  proof hierarchy.same_observations_same_categories(@groups, old @groups, category)
+  category
+}
+
+// Records an observation of a category that some group has. It takes random numbers because the
+// observation doesn't say whether it was a repeat or a request.
+pub fn Process.observe_category(edit self, group: Group, category: Category, edit rng: Rng)
+    fails Refusal {
+  require @has_group(group)
+  claim fails == not (old self).has(category)
+  claim if succeeds {
+    @observations_differ(old self, group, category, 1)
+  } else {
+    identical(self, old self)
+  }
+
+  if not @has(category) { fail :unknown_category }
+  joins_at = hierarchy.joining_group_for(@groups, group.index, category, edit rng)
+  hierarchy.add_use(edit @groups, group.index, category, :observation, joins_at, edit rng)
+  proof hierarchy.same_observations_same_categories(@groups, old @groups, category)
+}
+
 // Records an observation of a category that's never been seen, and returns that category.
 pub fn Process.observe_new(edit self, group: Group, edit rng: Rng) -> Category {
   require @has_group(group)

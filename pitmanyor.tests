@@ -43,3 +43,113 @@ test "a withdrawn category's identifier isn't used again" {
   expect process.observe_new(root, edit rng) != first
   expect process.withdraw_category(root, first, edit rng) fails :unknown_category
 }
+
+test "probabilities follow the counts up the tree" {
+  var rng = random.new(1), process = Process.new(usual())
+  north = process.add_group(root, Settings.new(0.25, 3.0))
+  south = process.add_group(root, usual())
+  expect process.novelty(north) == 1.0
+
+  ant = process.observe_new(north, edit rng)
+  bee = process.observe_new(root, edit rng)
+  process.observe_category(root, bee, edit rng)
+
+  expect process.probability(root, ant) == 0.5 / 4.0
+  expect process.probability(root, bee) == 1.5 / 4.0
+  expect process.novelty(root) == 2.0 / 4.0
+  expect process.probability(north, ant) == 0.75 / 4.0 + 3.25 / 4.0 * 0.5 / 4.0
+  expect process.novelty(north) == 3.25 / 4.0 * 2.0 / 4.0
+  expect process.probability(south, bee) == process.probability(root, bee)
+  expect process.categories(root) == [bee, ant]
+}
+
+test "the most extreme settings still draw" {
+  discount = each(0.0, 1e-300, 1.0 - F64.epsilon() / 2.0)
+  extreme = Settings.new(discount, each((-discount).nextafter(1.0), F64.max_value()))
+  var rng = random.new(1), process = Process.new(extreme)
+  north = process.add_group(root, extreme)
+  for _ in 0..50 {
+    process.observe_category(north, process.draw(north, edit rng), edit rng)
+  }
+
+  expect process.totals(north).observations == 100
+  expect total_probability(process, north).is_near(1.0, 1e-12)
+}
+
+fn total_probability(process: Process, group: Group) -> F64 {
+  var total = process.novelty(group)
+  for category in process.categories(root) { total += process.probability(group, category) }
+  total
+}
+
+// A step's numbers pick a group, and one of the categories that there have ever been.
+type Step = add_group(u8) | draw(u8) | observe_new(u8) | observe(u8, u8) | withdraw(u8, u8)
+
+test "it agrees with a plain list of observations" (seed: u8, steps: List<Step>) {
+  var rng = random.new(seed), process = Process.new(usual())
+  var groups: List<Group> = [root], observed = List<(Group, Category)>()
+  var issued: List<Category> = [process.observe_new(root, edit rng)]
+  observed.push((root, issued[0]))
+  for step in steps {
+    match step {
+      :add_group(parent) => groups.push(process.add_group(picked(groups, parent), usual()))
+      :draw(pick) => {
+        category = process.draw(picked(groups, pick), edit rng)
+        if not is_observed(observed, category) {
+          expect not issued.has(category)
+          issued.push(category)
+        }
+
+        observed.push((picked(groups, pick), category))
+      }
+      :observe_new(pick) => {
+        category = process.observe_new(picked(groups, pick), edit rng)
+        expect not issued.has(category)
+        issued.push(category)
+        observed.push((picked(groups, pick), category))
+      }
+      :observe(pick, which) => {
+        (group, category) = (picked(groups, pick), picked(issued, which))
+        if is_observed(observed, category) {
+          process.observe_category(group, category, edit rng)
+          observed.push((group, category))
+        } else {
+          expect process.observe_category(group, category, edit rng) fails :unknown_category
+        }
+      }
+      :withdraw(pick, which) => {
+        (group, category) = (picked(groups, pick), picked(issued, which))
+        if observed.find((group, category)) is some(at) {
+          process.withdraw_category(group, category, edit rng)
+          _ = observed.remove(at)
+        } else {
+          expect process.withdraw_category(group, category, edit rng) fails _
+        }
+      }
+    }
+
+    expect issued.all(category => process.has(category) == is_observed(observed, category))
+    for group in groups { expect_counts(process, group, observed) }
+  }
+}
+
+fn picked<T: Copy>(items: [T], pick: u8) -> T { items[Int(pick) % items.size] }
+
+fn is_observed(observed: [(Group, Category)], category: Category) -> Bool {
+  observed.any(((_, seen)) => seen == category)
+}
+
+fn expect_counts(process: Process, group: Group, observed: [(Group, Category)]) {
+  children = process.all_groups().filter(child => process.parent(child) == group)
+  totals = process.totals(group)
+  expect totals.observations == observed.count(((place, _)) => place == group)
+  expect totals.uses == totals.observations + children.sum(child => process.totals(child).requests)
+  expect process.totals(root).requests == process.category_count(root)
+  expect total_probability(process, group).is_near(1.0, 1e-12)
+  for category in process.categories(root) {
+    counts = process.counts(group, category)
+    expect counts.observations == observed.count(seen => seen == (group, category))
+    expect counts.uses
+      == counts.observations + children.sum(child => process.counts(child, category).requests)
+  }
+}

@@ -15,6 +15,58 @@ pub fn add_group(edit groups: List<Tally>, parent: Size, settings: Settings) {
   groups.push(Tally.new(parent, settings))
 }
 
+// Chooses where a draw from this group joins a cluster. It returns none if even the root opens one.
+pub fn joining_group(groups: [Tally], group: Size, edit rng: Rng) -> Size? {
+  proved require is_tree(groups) and group < groups.size
+  claim if result is some(at) { at < groups.size }
+
+  var at = group
+  while rng.chance(groups[at].opening_chance()) {
+    decreases at
+
+    at = try groups[at].parent
+  }
+
+  at
+}
+
+// Chooses where a draw from this group joined a cluster, given that it came out as this category.
+pub fn joining_group_for(groups: [Tally], group: Size, category: Category, edit rng: Rng) -> Size {
+  proved require is_tree(groups) and group < groups.size
+
+  // The chance of reaching the first group that has the category is common to every choice. It's
+  // left out, since in a deep tree it could underflow.
+  var at = group, chosen: Size = 0, reach = 1.0, total = 0.0
+  loop {
+    decreases at
+
+    if groups[at].has(category) {
+      chance = reach * groups[at].joining_chance(category)
+      total += chance
+
+      // Replacing the choice by its share so far leaves each group with its share of the whole.
+      if chance == total or rng.chance(chance / total) { chosen = at }
+      reach *= groups[at].opening_chance()
+    }
+
+    at = groups[at].parent else return chosen
+  }
+}
+
+// The chance that the next draw from a group is this category, or a fresh one if that's none.
+pub fn probability(groups: [Tally], group: Size, category: Category?) -> F64 {
+  proved require is_tree(groups) and group < groups.size
+
+  var at = group, reach = 1.0, total = 0.0
+  loop {
+    decreases at
+
+    if category is some(wanted) { total += reach * groups[at].joining_chance(wanted) }
+    reach *= groups[at].opening_chance()
+    at = groups[at].parent else return if category is none { reach } else { total }
+  }
+}
+
 // Adds a use to a group. Each group from there up opens a cluster and passes a request on, until
 // one joins a cluster. That's `joins_at`, unless the category is fresh.
 pub fn add_use(
