@@ -3,7 +3,7 @@
 part of pitmanyor
 
 // Every group's counts add up to its direct observations plus the requests its children passed up.
-pub proof fn counts_add_up(process: Process, group: Group, category: Category) {
+pub proof fn counts_add_up(process: Process<Text>, group: Group, category: Category) {
   require process.has_group(group)
   claim process.counts(group, category).uses
     == process.counts(group, category).observations
@@ -16,7 +16,7 @@ pub proof fn counts_add_up(process: Process, group: Group, category: Category) {
 
 // A category is there exactly as long as some group has an observation of it. Once it's gone, no
 // group has a trace of it.
-pub proof fn lasts_while_observed(process: Process, category: Category) {
+pub proof fn lasts_while_observed(process: Process<Text>, category: Category) {
   claim process.has(category)
     == any group in process.all_groups() { process.counts(group, category).observations > 0 }
   claim every group in process.all_groups() {

@@ -11,6 +11,7 @@ part laws
 
 import random { Rng }
 import ./core/hierarchy
+import ./core/labels { Labels }
 import ./core/settings
 import ./core/tally { Tally }
 
@@ -36,31 +37,41 @@ pub data Counts {
   requests: Int,
 }
 
-pub type Refusal = unknown_category | not_observed
+pub type Refusal = unknown_category | not_observed | label_taken
 
 pub Refusal is Shown {
   fn text(self) -> Text {
     match self {
       :unknown_category => "the category has disappeared, or never existed"
       :not_observed => "the group has no observation of that category"
+      :label_taken => "another category has that label"
     }
   }
 }
 
-pub type Process { groups: List<Tally>, next_id: Int }
+// A Label is the user's name for a category, such as a word. Categories needn't have one.
+pub type Process<Label: Key + Owned + Copy> {
+  groups: List<Tally>,
+  labels: Labels<Label>,
+  next_id: Int,
+}
   // Every group's counts add up to its observations plus the requests that its children passed up.
   claim hierarchy.is_balanced(@groups)
   claim every category: Category {
     if @groups[0].has(category) { category.id < @next_id }
   }
+  // A label never outlives its category.
+  claim every category: Category {
+    if @labels.label(category) is not none { @groups[0].has(category) }
+  }
   // An identifier that's been used stays used.
   claim every method { @next_id >= old @next_id }
 
 // Starts a process with no categories, and just the root group, which has these settings.
-pub fn Process.new(root_settings: Settings) -> Process {
+pub fn Process.new(root_settings: Settings) -> Process<Label> {
   claim every category: Category { not result.has(category) }
 
-  Process { groups: [Tally.new(none, root_settings)], next_id: 0 }
+  Process { groups: [Tally.new(none, root_settings)], labels: Labels.new(), next_id: 0 }
 }
 
 // Adds an empty group, which passes its requests up to `parent`.
@@ -158,7 +169,7 @@ pub fn Process.novelty(self, group: Group) -> F64 {
 pub fn Process.draw(edit self, group: Group, edit rng: Rng) -> Category {
   require @has_group(group)
   claim (old self).has(result) or not (old self).has_issued(result)
-  claim @observations_differ(old self, group, result, 1)
+  claim @observations_differ(old self, group, result, 1) and identical(@labels, old @labels)
 
   joins_at = hierarchy.joining_group(@groups, group.index, edit rng)
     else return @observe_new(group, edit rng)
@@ -166,6 +177,8 @@ pub fn Process.draw(edit self, group: Group, edit rng: Rng) -> Category {
   proof hierarchy.root_has_what_is_observed(@groups, category)
   hierarchy.add_use(edit @groups, group.index, category, :observation, joins_at, edit rng)
   proof hierarchy.same_observations_same_categories(@groups, old @groups, category)
+  prove @groups[group.index].has(category)
+  proof hierarchy.root_has_what_is_observed(@groups, category)
   category
 }
 
@@ -182,16 +195,25 @@ pub fn Process.observe_category(edit self, group: Group, category: Category, edi
   }
 
   if not @has(category) { fail :unknown_category }
+  @observe_known(group, category, edit rng)
+}
+
+fn Process.observe_known(edit self, group: Group, category: Category, edit rng: Rng) {
+  proved require @has_group(group) and @has(category)
+  claim @observations_differ(old self, group, category, 1) and identical(@labels, old @labels)
+
   joins_at = hierarchy.joining_group_for(@groups, group.index, category, edit rng)
   hierarchy.add_use(edit @groups, group.index, category, :observation, joins_at, edit rng)
   proof hierarchy.same_observations_same_categories(@groups, old @groups, category)
+  prove @groups[group.index].has(category)
+  proof hierarchy.root_has_what_is_observed(@groups, category)
 }
 
 // Records an observation of a category that's never been seen, and returns that category.
 pub fn Process.observe_new(edit self, group: Group, edit rng: Rng) -> Category {
   require @has_group(group)
   claim not (old self).has_issued(result) and @has_issued(result)
-  claim @observations_differ(old self, group, result, 1)
+  claim @observations_differ(old self, group, result, 1) and identical(@labels, old @labels)
 
   category = Category { id: @next_id }
   hierarchy.add_use(edit @groups, group.index, category, :observation, root.index, edit rng)
@@ -217,6 +239,75 @@ pub fn Process.withdraw_category(edit self, group: Group, category: Category, ed
   if @groups[group.index].observations_of(category) == 0 { fail :not_observed }
   hierarchy.remove_use(edit @groups, group.index, category, :observation, edit rng)
   proof hierarchy.same_observations_same_categories(@groups, old @groups, category)
+  if not @groups[root.index].has(category) { @labels.remove(category) }
+}
+
+// The category that has this label, if there is one.
+pub fn Process.find(self, label: read Label) -> Category? {
+  claim if result is some(category) { @has(category) and @label(category) == label }
+
+  @labels.category(label)
+}
+
+// Returns none if the category hasn't been given a label, or has disappeared.
+pub fn Process.label(self, category: Category) -> read Label? { @labels.label(category) }
+
+// Names a category, such as one that a draw invented. It replaces any label that it had.
+pub fn Process.set_label(edit self, category: Category, label: read Label) fails Refusal {
+  claim fails
+    == (not (old self).has(category)
+      or ((old self).find(label) is some(owner) and owner != category))
+  claim if succeeds {
+    @find(label) == category and identical(@groups, old @groups)
+  } else {
+    identical(self, old self)
+  }
+
+  if not @has(category) { fail :unknown_category }
+  match @find(label) {
+    some(owner) => if owner != category { fail :label_taken }
+    none => @labels.set(category, label)
+  }
+}
+
+// Records an observation of the category that has this label, or of a fresh one if none does.
+pub fn Process.observe(
+  edit self,
+  group: Group,
+  label: read Label,
+  edit rng: Rng,
+) -> ignorable Category {
+  require @has_group(group)
+  claim if (old self).find(label) is some(known) {
+    result == known
+  } else {
+    not (old self).has_issued(result)
+  }
+
+  claim @find(label) == result and @observations_differ(old self, group, result, 1)
+
+  if @find(label) is some(category) {
+    @observe_known(group, category, edit rng)
+    return category
+  }
+
+  category = @observe_new(group, edit rng)
+  @labels.set(category, label)
+  category
+}
+
+// Takes back one of a group's own observations of the category that has this label.
+pub fn Process.withdraw(edit self, group: Group, label: read Label, edit rng: Rng) fails Refusal {
+  require @has_group(group)
+  claim if (old self).find(label) is some(category)
+      and (old self).counts(group, category).observations > 0 {
+    succeeds and @observations_differ(old self, group, category, -1)
+  } else {
+    fails and identical(self, old self)
+  }
+
+  category = @find(label) else fail :unknown_category
+  @withdraw_category(group, category, edit rng)
 }
 
 // The claims above are written in terms of these definitions.
@@ -227,7 +318,7 @@ pub spec fn Process.has_issued(self, category: Category) -> Bool { category.id <
 // The groups and their observations are as they were, but for this change to one count.
 pub spec fn Process.observations_differ(
   self,
-  before: Process,
+  before: Process<Label>,
   group: Group,
   category: Category,
   change: Int,
@@ -236,7 +327,7 @@ pub spec fn Process.observations_differ(
 }
 
 // The groups that there were before have the same parents and observations.
-pub spec fn Process.keeps_observations(self, before: Process) -> Bool {
+pub spec fn Process.keeps_observations(self, before: Process<Label>) -> Bool {
   @groups.size >= before.groups.size and every index, was in before.groups {
     @groups[index].parent == was.parent and every category: Category {
       @groups[index].observations_of(category) == was.observations_of(category)

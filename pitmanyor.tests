@@ -5,7 +5,7 @@ fn usual() -> Settings {
 }
 
 test "groups form a tree under the root, and each has its own settings" {
-  var process = Process.new(usual())
+  var process = Process<Text>.new(usual())
   north = process.add_group(root, usual())
   town = process.add_group(north, Settings.new(0.25, 3.0))
   process.set_settings(north, Settings.new(0.0, 9.0))
@@ -16,7 +16,7 @@ test "groups form a tree under the root, and each has its own settings" {
 }
 
 test "a new category is requested all the way from the root" {
-  var rng = random.new(1), process = Process.new(usual())
+  var rng = random.new(1), process = Process<Text>.new(usual())
   north = process.add_group(root, usual())
   south = process.add_group(root, usual())
   category = process.observe_new(north, edit rng)
@@ -27,7 +27,7 @@ test "a new category is requested all the way from the root" {
 }
 
 test "a group can't withdraw its child's observation" {
-  var rng = random.new(1), process = Process.new(usual())
+  var rng = random.new(1), process = Process<Text>.new(usual())
   north = process.add_group(root, usual())
   category = process.observe_new(north, edit rng)
   expect process.withdraw_category(root, category, edit rng) fails :not_observed
@@ -35,7 +35,7 @@ test "a group can't withdraw its child's observation" {
 }
 
 test "a withdrawn category's identifier isn't used again" {
-  var rng = random.new(1), process = Process.new(usual())
+  var rng = random.new(1), process = Process<Text>.new(usual())
   first = process.observe_new(root, edit rng)
   process.withdraw_category(root, first, edit rng)
   expect process.category_count(root) == 0
@@ -45,7 +45,7 @@ test "a withdrawn category's identifier isn't used again" {
 }
 
 test "probabilities follow the counts up the tree" {
-  var rng = random.new(1), process = Process.new(usual())
+  var rng = random.new(1), process = Process<Text>.new(usual())
   north = process.add_group(root, Settings.new(0.25, 3.0))
   south = process.add_group(root, usual())
   expect process.novelty(north) == 1.0
@@ -66,7 +66,7 @@ test "probabilities follow the counts up the tree" {
 test "the most extreme settings still draw" {
   discount = each(0.0, 1e-300, 1.0 - F64.epsilon() / 2.0)
   extreme = Settings.new(discount, each((-discount).nextafter(1.0), F64.max_value()))
-  var rng = random.new(1), process = Process.new(extreme)
+  var rng = random.new(1), process = Process<Text>.new(extreme)
   north = process.add_group(root, extreme)
   for _ in 0..50 {
     process.observe_category(north, process.draw(north, edit rng), edit rng)
@@ -76,7 +76,7 @@ test "the most extreme settings still draw" {
   expect total_probability(process, north).is_near(1.0, 1e-12)
 }
 
-fn total_probability(process: Process, group: Group) -> F64 {
+fn total_probability(process: Process<Text>, group: Group) -> F64 {
   var total = process.novelty(group)
   for category in process.categories(root) { total += process.probability(group, category) }
   total
@@ -86,7 +86,7 @@ fn total_probability(process: Process, group: Group) -> F64 {
 type Step = add_group(u8) | draw(u8) | observe_new(u8) | observe(u8, u8) | withdraw(u8, u8)
 
 test "it agrees with a plain list of observations" (seed: u8, steps: List<Step>) {
-  var rng = random.new(seed), process = Process.new(usual())
+  var rng = random.new(seed), process = Process<Text>.new(usual())
   var groups: List<Group> = [root], observed = List<(Group, Category)>()
   var issued: List<Category> = [process.observe_new(root, edit rng)]
   observed.push((root, issued[0]))
@@ -139,7 +139,7 @@ fn is_observed(observed: [(Group, Category)], category: Category) -> Bool {
   observed.any(((_, seen)) => seen == category)
 }
 
-fn expect_counts(process: Process, group: Group, observed: [(Group, Category)]) {
+fn expect_counts(process: Process<Text>, group: Group, observed: [(Group, Category)]) {
   children = process.all_groups().filter(child => process.parent(child) == group)
   totals = process.totals(group)
   expect totals.observations == observed.count(((place, _)) => place == group)
@@ -152,4 +152,45 @@ fn expect_counts(process: Process, group: Group, observed: [(Group, Category)]) 
     expect counts.uses
       == counts.observations + children.sum(child => process.counts(child, category).requests)
   }
+}
+
+test "groups that observe the same label share its category" {
+  var rng = random.new(1), process = Process<Text>.new(usual())
+  north = process.add_group(root, usual())
+  south = process.add_group(root, usual())
+  smith = process.observe(north, "Smith", edit rng)
+
+  expect process.observe(south, "Smith", edit rng) == smith
+  expect process.observe(south, "Jones", edit rng) != smith
+  expect process.find("Smith") == smith and process.label(smith) == "Smith"
+  expect process.withdraw(north, "Jones", edit rng) fails :not_observed
+  expect process.withdraw(north, "Patel", edit rng) fails :unknown_category
+}
+
+test "a label goes with its last use, and comes back as a fresh category" {
+  var rng = random.new(1), process = Process<Text>.new(usual())
+  north = process.add_group(root, usual())
+  smith = process.observe(north, "Smith", edit rng)
+  process.observe(root, "Smith", edit rng)
+
+  process.withdraw(north, "Smith", edit rng)
+  expect process.find("Smith") == smith
+  process.withdraw_category(root, smith, edit rng)
+  expect process.find("Smith") is none and process.label(smith) is none
+  expect process.set_label(smith, "Smyth") fails :unknown_category
+  expect process.observe(north, "Smith", edit rng) != smith
+}
+
+test "an invented category can be labeled, but not with another's label" {
+  var rng = random.new(1), process = Process<Int>.new(usual())
+  invented = process.draw(root, edit rng)
+  process.observe(root, 404, edit rng)
+  expect process.label(invented) is none
+  expect process.set_label(invented, 404) fails :label_taken
+
+  process.set_label(invented, 500)
+  process.set_label(invented, 503)
+  process.set_label(invented, 503)
+  expect process.find(500) is none
+  expect process.observe(root, 503, edit rng) == invented
 }

@@ -32,8 +32,8 @@ fn exact_chances() -> Map<Outcome, F64> {
   chances
 }
 
-fn empty_process() -> Process {
-  var process = Process.new(Settings.new(family[0].discount, family[0].concentration))
+fn empty_process() -> Process<Text> {
+  var process = Process<Text>.new(Settings.new(family[0].discount, family[0].concentration))
   for group in family {
     parent = group.parent else continue
     settings = Settings.new(group.discount, group.concentration)
@@ -43,7 +43,7 @@ fn empty_process() -> Process {
   process
 }
 
-fn outcome_of(process: Process, drawn: [Category]) -> Outcome {
+fn outcome_of(process: Process<Text>, drawn: [Category]) -> Outcome {
   var numbers = Map<Category, Int>()
   for category in drawn { _ = numbers.get_or_insert(category, numbers.size) }
   Outcome {
@@ -55,7 +55,7 @@ fn outcome_of(process: Process, drawn: [Category]) -> Outcome {
 // `run` is given an empty process and the schedule's groups, and returns a category for each.
 fn expect_chances(
   chances: Map<Outcome, F64>,
-  run: fn(edit Process, [Group], edit Rng) -> List<Category> fails pitmanyor.Refusal,
+  run: fn(edit Process<Text>, [Group], edit Rng) -> List<Category> fails pitmanyor.Refusal,
 ) {
   empty = empty_process()
   groups = schedule.map(index => empty.all_groups()[index])
