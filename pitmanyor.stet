@@ -10,6 +10,8 @@ pub module
 part laws
 
 import random { Rng }
+import ./core/forecast
+import ./core/growth
 import ./core/hierarchy
 import ./core/labels { Labels }
 import ./core/settings
@@ -18,6 +20,9 @@ import ./core/tally { Tally }
 pub type Settings = settings.Settings
 pub type InvalidSettings = settings.InvalidSettings
 pub type Category = tally.Category
+pub type Forecast = forecast.Forecast
+pub type Estimate = forecast.Estimate
+pub type Runs = forecast.Runs
 
 // A group of one process. Use it only with that process, or with a later copy of it.
 pub type Group { index: Size }
@@ -243,7 +248,7 @@ pub fn Process.withdraw_category(edit self, group: Group, category: Category, ed
 }
 
 // The category that has this label, if there is one.
-pub fn Process.find(self, label: read Label) -> Category? {
+pub fn Process.find(self, label: Label) -> Category? {
   claim if result is some(category) { @has(category) and @label(category) == label }
 
   @labels.category(label)
@@ -253,7 +258,7 @@ pub fn Process.find(self, label: read Label) -> Category? {
 pub fn Process.label(self, category: Category) -> read Label? { @labels.label(category) }
 
 // Names a category, such as one that a draw invented. It replaces any label that it had.
-pub fn Process.set_label(edit self, category: Category, label: read Label) fails Refusal {
+pub fn Process.set_label(edit self, category: Category, label: Label) fails Refusal {
   claim fails
     == (not (old self).has(category)
       or ((old self).find(label) is some(owner) and owner != category))
@@ -271,12 +276,7 @@ pub fn Process.set_label(edit self, category: Category, label: read Label) fails
 }
 
 // Records an observation of the category that has this label, or of a fresh one if none does.
-pub fn Process.observe(
-  edit self,
-  group: Group,
-  label: read Label,
-  edit rng: Rng,
-) -> ignorable Category {
+pub fn Process.observe(edit self, group: Group, label: Label, edit rng: Rng) -> ignorable Category {
   require @has_group(group)
   claim if (old self).find(label) is some(known) {
     result == known
@@ -297,7 +297,7 @@ pub fn Process.observe(
 }
 
 // Takes back one of a group's own observations of the category that has this label.
-pub fn Process.withdraw(edit self, group: Group, label: read Label, edit rng: Rng) fails Refusal {
+pub fn Process.withdraw(edit self, group: Group, label: Label, edit rng: Rng) fails Refusal {
   require @has_group(group)
   claim if (old self).find(label) is some(category)
       and (old self).counts(group, category).observations > 0 {
@@ -308,6 +308,27 @@ pub fn Process.withdraw(edit self, group: Group, label: read Label, edit rng: Rn
 
   category = @find(label) else fail :unknown_category
   @withdraw_category(group, category, edit rng)
+}
+
+// The mean number of fresh categories that this many more draws from the root would bring. It's
+// exact apart from rounding, and takes microseconds however far ahead it looks.
+pub fn Process.expected_new(self, draws: Size) -> F64 {
+  supply = @groups[root.index]
+  growth.expected_openings(supply.settings, supply.uses, supply.clusters, draws)
+}
+
+// Simulates what this many more draws from one group would bring, with its settings as they are.
+// The time for each run depends on the requests that the group would make, and not on the draws.
+pub fn Process.forecast(
+  self,
+  group: Group,
+  draws: Size,
+  edit rng: Rng,
+  runs: Runs = 1000,
+) -> Forecast {
+  require @has_group(group)
+
+  forecast.simulate_draws(@groups, group.index, draws, runs, edit rng)
 }
 
 // The claims above are written in terms of these definitions.

@@ -194,3 +194,10 @@ test "an invented category can be labeled, but not with another's label" {
   expect process.find(500) is none
   expect process.observe(root, 503, edit rng) == invented
 }
+
+test "the categories expected from one draw are its chance of being new" {
+  var rng = random.new(1), process = Process<Text>.new(usual())
+  for word in ["to", "be", "or", "not", "to", "be"] { process.observe(root, word, edit rng) }
+  expect process.expected_new(0) == 0.0
+  expect process.expected_new(1).is_near(process.novelty(root), 1e-15)
+}

@@ -12,12 +12,12 @@ pub type Labels<Label: Key + Owned + Copy> {
 
 pub fn Labels.new() -> Labels<Label> { Labels {} }
 
-pub fn Labels.category(self, label: read Label) -> Category? { try @by_label.get(label) }
+pub fn Labels.category(self, label: Label) -> Category? { try @by_label.get(label) }
 
 pub fn Labels.label(self, category: Category) -> read Label? { @by_category.get(category) }
 
 // Gives a category a label that's free, in place of any that it had.
-pub fn Labels.set(edit self, category: Category, label: read Label) {
+pub fn Labels.set(edit self, category: Category, label: Label) {
   proved require @category(label) is none
   claim @category(label) == category
   claim every other: Category {

@@ -1,0 +1,130 @@
+// Forecasts new categories by simulating a group's next draws many times.
+//
+// A run doesn't copy the groups, or track which category most draws were. All that it adds belongs
+// to categories that the group has met by then, so only a draw that joins what was there at the
+// start can find an old category that's new to the group.
+
+import random { Rng }
+import ./hierarchy
+import ./tally { Category, Tally }
+
+// How many runs to simulate. The error in a mean falls with the square root of this.
+pub type Runs = Int where it >= 1
+
+// The spread of a number over the simulated runs.
+pub type Estimate { sorted: List<Int> } where sorted.size >= 1
+
+pub fn Estimate.mean(self) -> F64 {
+  var total = 0.0
+  for outcome in @sorted { total += F64(outcome) }
+  total / F64(@sorted.size)
+}
+
+// The least outcome that this fraction of the runs didn't exceed. So 0.5 gives the median, and 0.05
+// and 0.95 give a range that has at least nine runs in ten.
+pub fn Estimate.quantile(self, fraction: F64) -> Int {
+  require 0.0 <= fraction <= 1.0
+
+  @sorted[@sorted.size.partition_point(at => F64(at + 1) / F64(@sorted.size) < fraction)]
+}
+
+pub data Forecast {
+  // Categories that the group doesn't use yet, whether or not another group does.
+  new_to_group: Estimate,
+  // Those of them that no group has.
+  fresh: Estimate,
+}
+
+// A group's totals, as they grow during one run.
+type Level { group: Size, uses: Int, clusters: Int }
+
+type Run { ancestors: List<Level>, borrowed: Set<Category> = Set(), fresh: Int = 0 }
+
+pub fn simulate_draws(
+  groups: [Tally],
+  group: Size,
+  draws: Size,
+  runs: Runs,
+  edit rng: Rng,
+) -> Forecast {
+  proved require hierarchy.is_tree(groups) and group < groups.size
+
+  ancestors = ancestors_of(groups, group)
+  var new_to_group = List<Int>(), fresh = List<Int>()
+  for _ in 0..runs {
+    var run = Run { ancestors }
+    for _ in 0..count_requests(groups[group], draws, edit rng) {
+      run.answer_request(groups, group, edit rng)
+    }
+
+    new_to_group.push(run.borrowed.size + run.fresh)
+    fresh.push(run.fresh)
+  }
+
+  Forecast {
+    new_to_group: Estimate { sorted: new_to_group.sorted() },
+    fresh: Estimate { sorted: fresh.sorted() },
+  }
+}
+
+// The group's parent comes first, and the root last.
+fn ancestors_of(groups: [Tally], group: Size) -> List<Level> {
+  proved require hierarchy.is_tree(groups) and group < groups.size
+
+  var ancestors = List<Level>(), at = group
+  loop {
+    decreases at
+
+    at = groups[at].parent else return ancestors
+    ancestors.push(Level { group: at, uses: groups[at].uses, clusters: groups[at].clusters })
+  }
+}
+
+// Simulates how many of a group's next draws open a cluster, without visiting the others. The
+// chance only falls until one does. So it skips ahead as if the chance had stayed the same, and
+// then keeps that opening by the share of the chance that's left.
+fn count_requests(tally: Tally, draws: Size, edit rng: Rng) -> Int {
+  var done = 0, requests = 0
+  loop {
+    decreases draws - done
+
+    clusters = tally.clusters + requests
+    highest = tally.settings.opening_chance(tally.uses + done, clusters)
+    skipped = failures_before_success(highest, edit rng) else return requests
+    if skipped >= draws - done { return requests }
+    done += skipped
+    requests += Int(
+      rng.chance(tally.settings.opening_chance(tally.uses + done, clusters) / highest)
+    )
+    done += 1
+  }
+}
+
+// Draws from the geometric distribution. It returns none for more failures than a Size can count.
+fn failures_before_success(chance: F64, edit rng: Rng) -> Size? {
+  if chance >= 1.0 { return 0 }
+  failures = (-rng.float()).log1p() / (-chance).log1p()
+  Size.of(try failures.floor().to_int())
+}
+
+fn Run.answer_request(edit self, groups: [Tally], group: Size, edit rng: Rng) {
+  for edit level in @ancestors {
+    start = groups[level.group]
+    opening_chance = start.settings.opening_chance(level.uses, level.clusters)
+    weight = start.settings.weight(level.uses, level.clusters)
+    level.uses += 1
+    if rng.chance(opening_chance) {
+      level.clusters += 1
+      continue
+    }
+
+    if rng.chance(start.settings.weight(start.uses, start.clusters) / weight) {
+      category = start.choose(edit rng)
+      if not groups[group].has(category) { @borrowed.add(category) }
+    }
+
+    return
+  }
+
+  @fresh += 1
+}
