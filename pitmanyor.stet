@@ -331,6 +331,16 @@ pub fn Process.forecast(
   forecast.simulate_draws(@groups, group.index, draws, runs, edit rng)
 }
 
+// Redraws which uses were repeats and which were requests, and keeps every observation. `observe`
+// has to guess that from what came before it, so call this a few times after seeding child groups,
+// to lose the effect of the data's order. It takes about as long as observing everything again.
+pub fn Process.resample(edit self, edit rng: Rng) {
+  claim @keeps_observations(old self) and identical(@labels, old @labels)
+
+  hierarchy.resample(edit @groups, edit rng)
+  proof hierarchy.same_observations_same_categories(@groups, old @groups, none)
+}
+
 // The claims above are written in terms of these definitions.
 
 // Whether this identifier has ever been given to a category.

@@ -83,7 +83,13 @@ fn total_probability(process: Process<Text>, group: Group) -> F64 {
 }
 
 // A step's numbers pick a group, and one of the categories that there have ever been.
-type Step = add_group(u8) | draw(u8) | observe_new(u8) | observe(u8, u8) | withdraw(u8, u8)
+type Step =
+  | add_group(u8)
+  | draw(u8)
+  | observe_new(u8)
+  | observe(u8, u8)
+  | withdraw(u8, u8)
+  | resample
 
 test "it agrees with a plain list of observations" (seed: u8, steps: List<Step>) {
   var rng = random.new(seed), process = Process<Text>.new(usual())
@@ -117,6 +123,7 @@ test "it agrees with a plain list of observations" (seed: u8, steps: List<Step>)
           expect process.observe_category(group, category, edit rng) fails :unknown_category
         }
       }
+      :resample => process.resample(edit rng)
       :withdraw(pick, which) => {
         (group, category) = (picked(groups, pick), picked(issued, which))
         if observed.find((group, category)) is some(at) {

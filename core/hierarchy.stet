@@ -148,6 +148,39 @@ pub fn remove_use(
   }
 }
 
+// Redraws how each category's uses are split into clusters, by one sweep of Gibbs sampling. The
+// root is left out, since it always has one cluster for each category.
+pub fn resample(edit groups: [Tally], edit rng: Rng) {
+  proved require is_balanced(groups)
+  claim is_balanced(groups) and same_observations(groups, old groups)
+
+  for group in reverse 1..groups.size {
+    invariant is_balanced(groups) and same_observations(groups, old groups)
+
+    for category in groups[group].categories() {
+      invariant is_balanced(groups) and same_observations(groups, old groups)
+
+      for _ in 0..groups[group].uses_of(category) {
+        invariant is_balanced(groups) and same_observations(groups, old groups)
+
+        resample_use(edit groups, group, category, edit rng)
+      }
+    }
+  }
+}
+
+fn resample_use(edit groups: [Tally], group: Size, category: Category, edit rng: Rng) {
+  proved require is_balanced(groups) and group < groups.size
+  claim is_balanced(groups) and same_observations(groups, old groups)
+
+  // A single use can only be in a cluster of its own.
+  if groups[group].uses_of(category) < 2 { return }
+  source: Source = if groups[group].observations_of(category) > 0 { :observation } else { :request }
+  remove_use(edit groups, group, category, source, edit rng)
+  joins_at = joining_group_for(groups, group, category, edit rng)
+  add_use(edit groups, group, category, source, joins_at, edit rng)
+}
+
 // Only the first group is a root, and each of the others comes after its parent.
 pub spec fn is_tree(groups: [Tally]) -> Bool {
   groups.size > 0 and every index, group in groups {
@@ -205,4 +238,9 @@ pub spec fn observations_differ(
         == if index == group and other == category { change } else { 0 }
     }
   }
+}
+
+// The groups and all their observations are as they were.
+pub spec fn same_observations(groups: [Tally], before: [Tally]) -> Bool {
+  observations_differ(groups, before, 0, Category { id: 0 }, 0)
 }

@@ -47,8 +47,12 @@ pub proof fn root_has_what_is_observed(groups: [Tally], category: Category) {
   }
 }
 
-// So a change to one category's observations neither adds nor removes any other category.
-pub proof fn same_observations_same_categories(after: [Tally], before: [Tally], changed: Category) {
+// So a category neither comes nor goes unless its own observations change.
+pub proof fn same_observations_same_categories(
+  after: [Tally],
+  before: [Tally],
+  changed: Category?,
+) {
   require is_balanced(after) and is_balanced(before) and after.size == before.size
   require every index in 0..after.size {
     every other: Category {

@@ -102,3 +102,20 @@ test "observing a category has the same effect as having drawn it" {
     drawn
   })
 }
+
+test "resampling gives the requests their exact chances, given what was observed" {
+  pattern = each([0, 0, 0, 0, 0], [0, 0, 1, 0, 1])
+  var chances = exact_chances().filter((outcome, _) => outcome.pattern == pattern), total = 0.0
+  for _, chance in chances { total += chance }
+  for _, edit chance in chances { chance /= total }
+
+  expect_chances(chances, (edit process, groups, edit rng) => {
+    var observed = List<Category>()
+    for at, group in groups {
+      observed.push(process.observe(group, "{pattern[at]}", edit rng))
+    }
+
+    for _ in 0..10 { process.resample(edit rng) }
+    observed
+  })
+}
