@@ -2,7 +2,7 @@
 // job.
 
 import random { Rng }
-import ./clusters { Clusters }
+import ./clusters { Bin, Clusters }
 import ./settings { Settings }
 import ./weights { Weights }
 
@@ -53,6 +53,13 @@ pub fn Tally.uses_of(self, category: Category) -> Int {
 
 pub fn Tally.clusters_of(self, category: Category) -> Int {
   @entries.get(category)?.clusters.number else 0
+}
+
+// Visits every category's clusters, a size at a time.
+pub fn Tally.each_bin(self, visit: fn(Bin)) {
+  for _, entry in @entries {
+    for bin in entry.clusters.bins { visit(bin) }
+  }
 }
 
 // The chance that the next draw opens a cluster, and so passes a request up.

@@ -1,0 +1,106 @@
+// Finds the settings that best explain some groups' clusters.
+
+import ./settings { Settings }
+import ./tally { Tally }
+
+// The search is over the discount and the logarithm of the strength, which is the concentration
+// plus the discount. The prior keeps the best strength well inside this range for any counts that
+// fit in memory, and the low end still leaves the concentration distinct from minus the discount.
+const lowest_ln_strength = -33.0
+const highest_ln_strength = 80.0
+
+// Each step narrows the range by the golden ratio, so this many leave a billionth of it.
+const search_steps = 44
+
+// All that the likelihood depends on. Each map says how many times each number occurs.
+pub type Evidence {
+  group_uses: Map<Int, Int> = Map(),
+  group_clusters: Map<Int, Int> = Map(),
+  cluster_sizes: Map<Int, Int> = Map(),
+}
+
+pub fn Evidence.new() -> Evidence { Evidence {} }
+
+pub fn Evidence.add(edit self, group: Tally) {
+  // A first draw is the same under any settings.
+  if group.uses < 2 { return }
+  @group_uses.increment(group.uses)
+  @group_clusters.increment(group.clusters)
+  group.each_bin(bin => @cluster_sizes.get_or_insert(bin.size, 0) += bin.number)
+}
+
+// The settings with the highest likelihood times prior, or none if there's no evidence.
+pub fn Evidence.best_settings(self) -> Settings? {
+  if @group_uses.is_empty() { return none }
+  discount =
+    peak(0.0, 1.0, trial => @size_score(trial) + @strength_score(trial, @best_strength(trial)))
+  Settings.new(discount, @best_strength(discount) - discount) catch _ {
+    panic("the search only covers valid settings")
+  }
+}
+
+fn Evidence.best_strength(self, discount: F64) -> F64 {
+  peak(lowest_ln_strength, highest_ln_strength, trial => @strength_score(discount, trial.exp()))
+    .exp()
+}
+
+// The two scores add up to the logarithm of the likelihood times the prior. This one has the terms
+// that don't depend on the strength, so that the inner search can leave them out.
+//
+// The prior is p (1 - p) (1 - discount), where p is the chance that a group's second draw opens a
+// cluster. It counts for about as much as three draws. Without it, data with no repeats, or nothing
+// but repeats, would be explained best by settings that aren't valid.
+fn Evidence.size_score(self, discount: F64) -> F64 {
+  var score = 2.0 * (-discount).log1p()
+  for size, times in @cluster_sizes {
+    score += F64(times) * ln_rising(1.0 - discount, 1.0, size - 1)
+  }
+
+  score
+}
+
+fn Evidence.strength_score(self, discount: F64, strength: F64) -> F64 {
+  second_draw = strength + (1.0 - discount)
+  var score = strength.ln() - 2.0 * second_draw.ln()
+  for clusters, times in @group_clusters {
+    score += F64(times) * ln_rising(strength, discount, clusters - 1)
+  }
+
+  for uses, times in @group_uses { score -= F64(times) * ln_rising(second_draw, 1.0, uses - 1) }
+  score
+}
+
+// The logarithm of start * (start + step) * (start + 2 * step) * …, with this many factors.
+fn ln_rising(start: F64, step: F64, factors: Int) -> F64 {
+  n = F64(factors)
+  x = start / step
+  if not x.is_finite() { return n * start.ln() }
+  if x < 100.0 { return n * step.ln() + (x + n).ln_gamma() - x.ln_gamma() }
+
+  // Here the two ln_gammas could cancel, so Stirling's series is subtracted term by term.
+  n * start.ln() + ((x + n - 0.5) * (n / x).log1p() - n) + stirling_tail(x + n) - stirling_tail(x)
+}
+
+fn stirling_tail(x: F64) -> F64 { (1.0 - 1.0 / (30.0 * x * x)) / (12.0 * x) }
+
+// Finds where a function with one peak is highest, by a golden-section search. It never tries the
+// ends of the range.
+fn peak(from: F64, to: F64, height: fn(F64) -> F64) -> F64 {
+  ratio = (F64(5).sqrt() - 1.0) / 2.0
+  var low = from, high = to
+  var left = high - ratio * (high - low), right = low + ratio * (high - low)
+  var left_height = height(left), right_height = height(right)
+  for _ in 0..search_steps {
+    if left_height >= right_height {
+      (high, right, right_height) = (right, left, left_height)
+      left = high - ratio * (high - low)
+      left_height = height(left)
+    } else {
+      (low, left, left_height) = (left, right, right_height)
+      right = low + ratio * (high - low)
+      right_height = height(right)
+    }
+  }
+
+  left
+}

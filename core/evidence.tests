@@ -1,0 +1,87 @@
+import random
+import ./tally { Category }
+
+type ClusterSize = Int where 1 <= it <= 40
+type Sizes = List<ClusterSize> where it.size <= 12
+type Sample = List<Sizes> where it.size <= 4
+
+fn evidence_of(sample: [Sizes]) -> Evidence {
+  var rng = random.new(1), evidence = Evidence.new()
+  for sizes in sample {
+    var group = Tally.new(none, Settings.new(0.5, 1.0))
+    for id, size in sizes {
+      for _ in 0..size { _ = group.add(Category { id }, :observation, true, edit rng) }
+    }
+
+    evidence.add(group)
+  }
+
+  evidence
+}
+
+// Multiplies the prior by the chance of each draw in turn, as logarithms.
+fn plain_score(sample: [Sizes], discount: F64, concentration: F64) -> F64 {
+  second_opens = (concentration + discount) / (concentration + 1.0)
+  var score = (second_opens * (1.0 - second_opens) * (1.0 - discount)).ln()
+  for sizes in sample {
+    var uses = 0
+    for clusters, size in sizes {
+      for joined in 0..size {
+        pull = if joined == 0 {
+          concentration + discount * F64(clusters)
+        } else {
+          F64(joined) - discount
+        }
+
+        if uses > 0 { score += (pull / (concentration + F64(uses))).ln() }
+        uses += 1
+      }
+    }
+  }
+
+  score
+}
+
+fn expect_best(sample: [Sizes]) {
+  found = evidence_of(sample).best_settings()
+  expect (found is none) == sample.all(sizes => sizes.sum(size => size) < 2)
+  best = found else return
+
+  score = plain_score(sample, best.discount, best.concentration)
+  for tenths in 0..10 {
+    discount = F64(tenths) / 10.0
+    for power in -12..16 {
+      expect plain_score(sample, discount, F64(power).exp2() - discount) <= score + 1e-6
+    }
+  }
+
+  for nudge in [0.999, 1.001] {
+    strength = best.concentration + best.discount
+    discount = best.discount * nudge
+    expect plain_score(sample, best.discount, strength * nudge - best.discount) <= score + 1e-9
+    expect plain_score(sample, discount, strength - discount) <= score + 1e-9
+  }
+}
+
+test "no other settings explain the clusters better" (sample: Sample) { expect_best(sample) }
+
+test "there are best settings for no repeats, and for nothing but repeats" {
+  expect_best([List<ClusterSize>.filled(each(2, 12), 1)])
+  expect_best([[each(2, 40)]])
+}
+
+test "a rising product agrees with its factors" {
+  start = each(1e-12, 0.5, 99.0, 100.0, 1e9, 1e30)
+  step = each(0.0, 1e-9, 0.5, 1.0)
+  factors = each(0, 1, 7, 1000)
+  var expected = 0.0
+  for i in 0..factors { expected += (start + F64(i) * step).ln() }
+  expect ln_rising(start, step, factors).is_near(expected, 1e-12 * (1.0 + expected.abs()))
+}
+
+// These values were worked out to 400 digits with mpmath.
+test "a rising product stays accurate with a billion factors or more" {
+  expect ln_rising(1.5, 0.5, 1_000_000_000).is_near(19030118708.420422, 1e-4)
+  expect ln_rising(1e6, 1e-9, 1_000_000_000).is_near(13815511057.964107, 1e-4)
+  expect ln_rising(1e-9, 1.0, 1_000_000_000_000).is_near(26631021115894.928, 0.1)
+}
