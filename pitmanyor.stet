@@ -10,6 +10,7 @@ pub module
 part laws
 
 import random { Rng }
+import ./core/fitting
 import ./core/forecast
 import ./core/growth
 import ./core/hierarchy
@@ -23,6 +24,8 @@ pub type Category = tally.Category
 pub type Forecast = forecast.Forecast
 pub type Estimate = forecast.Estimate
 pub type Runs = forecast.Runs
+pub type Sharing = fitting.Sharing
+pub type Rounds = fitting.Rounds
 
 // A group of one process. Use it only with that process, or with a later copy of it.
 pub type Group { index: Size }
@@ -338,6 +341,16 @@ pub fn Process.resample(edit self, edit rng: Rng) {
   claim @keeps_observations(old self) and identical(@labels, old @labels)
 
   hierarchy.resample(edit @groups, edit rng)
+  proof hierarchy.same_observations_same_categories(@groups, old @groups, none)
+}
+
+// Gives every group the settings that best explain the observations. Settings that the data says
+// nothing about, as in a group with fewer than two uses, stay as they are. Each round includes a
+// `resample`, and a later call carries on from where this one ended.
+pub fn Process.fit(edit self, edit rng: Rng, sharing: Sharing = :separate, rounds: Rounds = 100) {
+  claim @keeps_observations(old self) and identical(@labels, old @labels)
+
+  fitting.fit(edit @groups, sharing, rounds, edit rng)
   proof hierarchy.same_observations_same_categories(@groups, old @groups, none)
 }
 

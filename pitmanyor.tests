@@ -90,6 +90,7 @@ type Step =
   | observe(u8, u8)
   | withdraw(u8, u8)
   | resample
+  | fit(Sharing)
 
 test "it agrees with a plain list of observations" (seed: u8, steps: List<Step>) {
   var rng = random.new(seed), process = Process<Text>.new(usual())
@@ -124,6 +125,7 @@ test "it agrees with a plain list of observations" (seed: u8, steps: List<Step>)
         }
       }
       :resample => process.resample(edit rng)
+      :fit(sharing) => process.fit(edit rng, sharing, rounds: 1)
       :withdraw(pick, which) => {
         (group, category) = (picked(groups, pick), picked(issued, which))
         if observed.find((group, category)) is some(at) {
