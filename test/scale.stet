@@ -1,0 +1,91 @@
+// Takes a large process through its whole life, and prints how long each stage took. Generated
+// tests are too small to reach big clusters, deep weight trees or long chains of groups.
+
+import pitmanyor { Category, Group, Process, Settings, root }
+import random { Rng }
+
+const draws = 1_000_000
+
+fn check(is_true: Bool, what: Str) {
+  if not is_true { panic("expected that {what}") }
+}
+
+fn timed<E>(stage: Str, work: fn() fails E) fails E {
+  start = Clock.monotonic()
+  work()
+  Console.print("{stage}: {(Clock.monotonic() - start).ms()} ms")
+}
+
+fn check_totals(process: Process<Int>) {
+  var passed_up = Map<Group, Int>()
+  for group in process.all_groups() {
+    parent = process.parent(group) else continue
+    passed_up.get_or_insert(parent, 0) += process.totals(group).requests
+  }
+
+  for group in process.all_groups() {
+    totals = process.totals(group)
+    check(totals.uses == totals.observations + (passed_up.get(group) else 0), "the counts add up")
+  }
+}
+
+fn wide_tree(edit rng: Rng) {
+  var process = Process<Int>.new(Settings.new(0.8, 100.0)), towns = List<Group>()
+  for _ in 0..10 {
+    region = process.add_group(root, Settings.new(0.8, 50.0))
+    for _ in 0..10 {
+      towns.push(process.add_group(region, Settings.new(0.7, 20.0)))
+    }
+  }
+
+  var seeded = copy process, drawn = List<(Group, Category)>()
+  timed(
+    "draw",
+    () => for n in 0..draws {
+      town = towns[n % towns.size]
+      drawn.push((town, process.draw(town, edit rng)))
+    },
+  )
+
+  timed(
+    "observe",
+    () => for (town, category) in drawn { seeded.observe(town, category.id, edit rng) },
+  )
+  check(seeded.category_count(root) == process.category_count(root), "seeding finds every category")
+
+  timed("fit, 3 rounds", () => process.fit(edit rng, :by_depth, rounds: 3))
+  check(process.settings(towns[0]).discount.is_near(0.7, 0.02), "the fit stays near the truth")
+  check_totals(process)
+
+  timed("forecast", () => {
+    simulated = process.forecast(root, draws, edit rng, runs: 20).fresh.mean()
+    check(simulated.is_near(process.expected_new(draws), simulated / 100.0), "the forecasts agree")
+    check(process.forecast(towns[0], draws, edit rng, runs: 20).fresh.mean() > 0.0, "towns grow")
+  })
+
+  rng.shuffle(edit drawn)
+  timed(
+    "withdraw",
+    () => for (town, category) in drawn { process.withdraw_category(town, category, edit rng) },
+  )
+  check(process.all_groups().all(group => process.category_count(group) == 0), "nothing is left")
+}
+
+// The chance of a request climbing this far is too small for a float.
+fn deep_chain(edit rng: Rng) {
+  settings = Settings.new(0.1, 0.1)
+  var process = Process<Int>.new(settings), leaf = root
+  for _ in 0..10_000 { leaf = process.add_group(leaf, settings) }
+  timed("10,000 levels", () => {
+    for n in 0..100 { process.observe(leaf, n % 10, edit rng) }
+    for _ in 0..1000 { _ = process.draw(leaf, edit rng) }
+    check_totals(process)
+    check(process.forecast(leaf, 1000, edit rng).fresh.mean() == 0.0, "nothing fresh comes")
+  })
+}
+
+fn main() {
+  var rng = random.new(1)
+  wide_tree(edit rng)
+  deep_chain(edit rng)
+}
