@@ -19,6 +19,7 @@ pub fn add_group(edit groups: List<Tally>, parent: Size, settings: Settings) {
 pub fn joining_group(groups: [Tally], group: Size, edit rng: Rng) -> Size? {
   proved require is_tree(groups) and group < groups.size
   claim if result is some(at) { at < groups.size }
+  claim terminates
 
   var at = group
   while rng.chance(groups[at].opening_chance()) {
@@ -33,6 +34,7 @@ pub fn joining_group(groups: [Tally], group: Size, edit rng: Rng) -> Size? {
 // Chooses where a draw from this group joined a cluster, given that it came out as this category.
 pub fn joining_group_for(groups: [Tally], group: Size, category: Category, edit rng: Rng) -> Size {
   proved require is_tree(groups) and group < groups.size
+  claim terminates
 
   // The chance of reaching the first group that has the category is common to every choice. It's
   // left out, since in a deep tree it could underflow.
@@ -56,6 +58,7 @@ pub fn joining_group_for(groups: [Tally], group: Size, category: Category, edit 
 // The chance that the next draw from a group is this category, or a fresh one if that's none.
 pub fn probability(groups: [Tally], group: Size, category: Category?) -> F64 {
   proved require is_tree(groups) and group < groups.size
+  claim terminates
 
   var at = group, reach = 1.0, total = 0.0
   loop {
@@ -81,6 +84,7 @@ pub fn add_use(
   proved require is_balanced_but(groups, group, category, Int(source is :request))
   claim is_balanced(groups)
   claim observations_differ(groups, old groups, group, category, Int(source is :observation))
+  claim terminates
 
   var at = group, from = source
   loop {
@@ -116,6 +120,7 @@ pub fn remove_use(
   proved require is_balanced(groups)
   claim is_balanced_but(groups, group, category, Int(source is :request))
   claim observations_differ(groups, old groups, group, category, -Int(source is :observation))
+  claim terminates
 
   var at = group, from = source
   loop {
