@@ -17,3 +17,16 @@
 5. Draws come with the Pitman-Yor probabilities, whatever was observed or withdrawn before.
 6. A forecast agrees with what drawing would really bring, and a fit finds the settings that made
    the data.
+
+## Other rules
+- A label that's observed again after its category disappeared gets a fresh category.
+- Withdrawing a label or a category that no group has is refused as `:unknown_category`, and one that
+  only other groups observed as `:not_observed`.
+- Labeling a category again replaces its label, and frees the old one. Another category's label is
+  refused.
+- A withdrawal takes back a request only if that use was the last in its cluster, which is chosen at
+  random. So it undoes an observation in distribution, and the parents' counts may not be what they
+  were.
+- A fit leaves a group's settings alone if it has fewer than two uses, unless it shares them with a
+  group that has more.
+- Groups can't be removed or moved.

@@ -1,2 +1,79 @@
 # pitmanyor
-Draws from an open-ended set of categories, in which popular ones grow and new ones keep appearing.
+Draws from an open-ended set of categories, in which popular ones grow and new ones keep appearing, as words, surnames and error types do. It's the hierarchical Pitman-Yor process, as a package for Stet programs.
+
+A process is a tree of groups. A draw in a group either repeats one of its categories, or passes a request up to its parent, which answers with a draw of its own. The root answers a request by inventing a category, so all the groups share one supply.
+
+Add it to your program with `stet add path/to/this/folder local/pitmanyor`.
+
+```stet
+import local/pitmanyor { Process, Settings, root }
+import random
+
+fn main() {
+  var rng = random.new(1)
+  start = Settings.new(discount: 0.5, concentration: 1.0)
+  var words = Process<Text>.new(start)
+  hamlet = words.add_group(root, start)
+  macbeth = words.add_group(root, start)
+
+  for word in "to be or not to be that is the question".words() {
+    words.observe(hamlet, word, edit rng)
+  }
+
+  for word in "is this a dagger which I see before me".words() {
+    words.observe(macbeth, word, edit rng)
+  }
+
+  words.withdraw(macbeth, "dagger", edit rng)  // That was its last use, so it disappears.
+  words.fit(edit rng, :by_depth)
+
+  fresh = words.forecast(hamlet, 100, edit rng).fresh
+  Console.print("100 more words bring {fresh.quantile(0.05)} to {fresh.quantile(0.95)} new ones")
+
+  next = words.draw(hamlet, edit rng)
+  Console.print("The next is: {words.label(next) else "a new word"}")
+}
+```
+demo/main.stet is a longer example.
+
+## Calls
+| Call | What it does |
+|-|-|
+| `Settings.new(discount, concentration)` | A discount from 0 up to 1 sets how long the tail is. A concentration above `-discount` sets how much variety there is from the start. |
+| `Process<Label>.new(settings)`, `add_group(parent, settings)` | Start a process with its `root`, and add groups to any depth. A label is any type that can be a Map's key. |
+| `draw(group, rng)` | Draws a category, and records it as an observation. |
+| `observe(group, label, rng)`, `withdraw(group, label, rng)` | Add an observation, or take one back. |
+| `observe_new`, `observe_category`, `withdraw_category` | The same by category, with no label. |
+| `find(label)`, `label(category)`, `set_label(category, label)` | Go between labels and categories. One that a draw invented has no label until you set it. |
+| `probability(group, category)`, `novelty(group)` | The chance that the next draw is that category, or a fresh one. |
+| `fit(rng, sharing, rounds)` | Fits each group's settings. Pass `:by_depth` to fit one set for each level, if the groups are small or many. |
+| `forecast(group, draws, rng, runs)` | Simulates how many categories would be `new_to_group`, and how many `fresh` to every group. Each has a `mean()` and a `quantile(fraction)`. |
+| `expected_new(draws)` | The exact mean number of fresh categories, for draws from the root. |
+| `resample(rng)` | Redraws which observations were requests, so that the order of seeding stops mattering. `fit` does this too. |
+| `counts(group, category)`, `totals(group)` | A group's `observations`, its `uses` (those plus its children's requests), and its own `requests`. |
+| `has`, `categories`, `category_count`, `all_groups`, `has_group`, `parent`, `settings`, `set_settings` | Read the rest of the process, or change a group's settings. |
+
+Use a group or a category only with the process that it came from, or a later copy. Nothing ties it to one, so in another process it means something else, and a group that isn't there is a panic.
+
+## Fits and forecasts
+A fit maximizes the likelihood, with a weak prior that counts for about three draws. For a root alone that's deterministic. With child groups it's stochastic EM, so the answer varies a little with the seed, and nothing tests that it has settled: call it again and compare. A parent with a single child and no observations of its own is hard to tell apart from that child, so their fitted settings depend on where they started.
+
+A forecast takes the settings as given, so its range leaves out any error in the fit.
+
+A draw, an observation or a withdrawal took under a microsecond in a tree of 111 groups with ten million observations, and a round of `fit` took 3 seconds. A forecast takes about 50 ns for each simulated request to the root, in each of its runs (1,000 by default).
+
+## What's proved
+These hold after every call that returns. That no call panics is only tested.
+- For each category, a group's uses are its own observations plus the requests that its children passed up.
+- A category exists exactly while some group has an observation of it. Once it's gone, no group counts it and no label finds it.
+- A fresh category never takes the identifier of an earlier one.
+- A draw, an observation or a withdrawal changes that group's observations of that category by one, and no others. Fitting and resampling change none.
+- A withdrawal is refused exactly when the group has no such observation of its own, and a refused call changes nothing in the process.
+
+The proofs are checked with Int as the label's type.
+
+## What's only tested
+- The chances. Draws, observations, withdrawals and resampling are compared with the exact distribution of a plain model, on a tree of three levels.
+- Forecasts are compared with real draws, and `expected_new` with a step-by-step mean and with values worked out to 400 digits.
+- Fits are compared with a grid of other settings, and with the settings that made the data.
+- A million draws, and a chain of 10,000 groups, are run through the built package.
