@@ -23,8 +23,12 @@ test "a forecast agrees with drawing, at every level" {
   town = process.add_group(region, Settings.new(0.5, 4.0))
   neighbor = process.add_group(region, Settings.new(0.5, 9.0))
   empty = process.add_group(region, Settings.new(0.7, -0.2))
-  for (place, draws) in [(root, 20), (town, 10), (neighbor, 60)] {
-    for _ in 0..draws { _ = process.draw(place, edit rng) }
+
+  // With no history, all that the ancestors hold comes from the forecast's own draws.
+  if each(true, false) {
+    for (place, draws) in [(root, 20), (town, 10), (neighbor, 60)] {
+      for _ in 0..draws { _ = process.draw(place, edit rng) }
+    }
   }
 
   group = each(root, region, town, empty)
