@@ -24,8 +24,4 @@ pub proof fn lasts_while_observed(process: Process<Text>, category: Category) {
   }
 
   hierarchy.root_has_what_is_observed(process.groups, category)
-  prove every index in 0..process.groups.size {
-    process.counts(process.all_groups()[index], category).observations
-      == process.groups[index].observations_of(category)
-  }
 }

@@ -186,7 +186,6 @@ pub fn Process.draw(edit self, group: Group, edit rng: Rng) -> Category {
   hierarchy.add_use(edit @groups, group.index, category, :observation, joins_at, edit rng)
   proof hierarchy.same_observations_same_categories(@groups, old @groups, category)
   prove @groups[group.index].has(category)
-  proof hierarchy.root_has_what_is_observed(@groups, category)
   category
 }
 

@@ -26,6 +26,7 @@ pub fn fresh_after_changes(
   claim result != earlier
 
   for change in changes {
+    // The category may disappear, but its identifier stays issued.
     invariant process.has_issued(earlier)
 
     match change {

@@ -27,11 +27,7 @@ pub fn fit(edit groups: [Tally], sharing: Sharing, rounds: Rounds, edit rng: Rng
     invariant hierarchy.is_balanced(groups) and hierarchy.same_observations(groups, old groups)
 
     hierarchy.resample(edit groups, edit rng)
-    for pool in pools {
-      invariant hierarchy.is_balanced(groups) and hierarchy.same_observations(groups, old groups)
-
-      fit_pool(edit groups, pool)
-    }
+    for pool in pools { fit_pool(edit groups, pool) }
   }
 }
 

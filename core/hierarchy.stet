@@ -160,14 +160,8 @@ pub fn resample(edit groups: [Tally], edit rng: Rng) {
   claim is_balanced(groups) and same_observations(groups, old groups)
 
   for group in reverse 1..groups.size {
-    invariant is_balanced(groups) and same_observations(groups, old groups)
-
     for category in groups[group].categories() {
-      invariant is_balanced(groups) and same_observations(groups, old groups)
-
       for _ in 0..groups[group].uses_of(category) {
-        invariant is_balanced(groups) and same_observations(groups, old groups)
-
         resample_use(edit groups, group, category, edit rng)
       }
     }

@@ -76,7 +76,6 @@ proof fn use_reaches_root(groups: [Tally], index: Int, category: Category) {
 
   if groups[index].parent is some(parent) {
     requests_cover_each_child(groups, parent, category)
-    prove missing_requests(groups, parent, category) == 0
     use_reaches_root(groups, parent, category)
   }
 }
@@ -91,6 +90,5 @@ proof fn unobserved_is_unused(groups: [Tally], first: Int, category: Category) {
   if first < groups.size {
     unobserved_is_unused(groups, first + 1, category)
     prove requests_to(groups, first, category) == 0
-    prove missing_requests(groups, first, category) == 0
   }
 }
