@@ -56,7 +56,7 @@ demo/main.stet is a longer example.
 Use a group or a category only with the process that it came from, or a later copy. Nothing ties it to one, so in another process it means something else, and a group that isn't there is a panic.
 
 ## Fits and forecasts
-A fit maximizes the likelihood, with a weak prior that counts for about three draws. For a root alone that's deterministic. With child groups it's stochastic EM, so the answer varies a little with the seed, and nothing tests that it has settled: call it again and compare. A parent with a single child and no observations of its own is hard to tell apart from that child, so their fitted settings depend on where they started.
+A fit searches for the settings with the highest likelihood, under a weak prior that counts for about three draws. For a root alone that's deterministic. With child groups it's stochastic EM, so the answer varies a little with the seed, and nothing tests that it has settled: call it again and compare. A parent with a single child and no observations of its own is hard to tell apart from that child, so their fitted settings depend on where they started.
 
 A forecast takes the settings as given, so its range leaves out any error in the fit.
 

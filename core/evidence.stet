@@ -4,13 +4,15 @@ import ./settings { Settings }
 import ./tally { Tally }
 
 // The search is over the discount and the logarithm of the strength, which is the concentration
-// plus the discount. The prior keeps the best strength well inside this range for any counts that
-// fit in memory, and the low end still leaves the concentration distinct from minus the discount.
-const lowest_ln_strength = -33.0
-const highest_ln_strength = 80.0
+// plus the discount. It first scans each at these intervals.
+const discount_spacing = 0.05
+const ln_strength_spacing = 0.5
 
-// Each step narrows the range by the golden ratio, so this many leave a billionth of it.
-const search_steps = 44
+// A lower strength could round to a concentration of minus the discount, which isn't valid.
+const lowest_strength = 1e-15
+
+// Each step narrows the range by the golden ratio, so this many leave a ten-millionth of it.
+const search_steps = 34
 
 // All that the likelihood depends on. Each map says how many times each number occurs.
 pub type Evidence {
@@ -32,16 +34,23 @@ pub fn Evidence.add(edit self, group: Tally) {
 // The settings with the highest likelihood times prior, or none if there's no evidence.
 pub fn Evidence.best_settings(self) -> Settings? {
   if @group_uses.is_empty() { return none }
-  discount =
-    peak(0.0, 1.0, trial => @size_score(trial) + @strength_score(trial, @best_strength(trial)))
+  discount = highest_peak(0.0, 1.0, discount_spacing, trial => {
+    @size_score(trial) + @strength_score(trial, @best_strength(trial))
+  })
+
   Settings.new(discount, @best_strength(discount) - discount) catch _ {
     panic("the search only covers valid settings")
   }
 }
 
 fn Evidence.best_strength(self, discount: F64) -> F64 {
-  peak(lowest_ln_strength, highest_ln_strength, trial => @strength_score(discount, trial.exp()))
-    .exp()
+  var draws = 2.0
+  for uses, times in @group_uses { draws += F64(uses) * F64(times) }
+
+  // The score only rises below this range, and only falls above it.
+  from = max((1.0 - discount) / draws, lowest_strength).ln()
+  to = 2.0 * draws.ln()
+  highest_peak(from, to, ln_strength_spacing, trial => @strength_score(discount, trial.exp())).exp()
 }
 
 // The two scores add up to the logarithm of the likelihood times the prior. This one has the terms
@@ -82,6 +91,25 @@ fn ln_rising(start: F64, step: F64, factors: Int) -> F64 {
 }
 
 fn stirling_tail(x: F64) -> F64 { (1.0 - 1.0 / (30.0 * x * x)) / (12.0 * x) }
+
+// Finds where a function is highest, by scanning the range and climbing each peak that shows. There
+// can be several, when groups that differ share their settings. It never tries `to` itself.
+fn highest_peak(from: F64, to: F64, spacing: F64, height: fn(F64) -> F64) -> F64 {
+  cells = ((to - from) / spacing).ceil().to_int(1) else panic("the range is finite and not empty")
+  edges = List.filled_by(cells + 1, at => from + (to - from) * F64(at) / F64(cells))
+  heights = edges[..cells].map(edge => height(edge))
+
+  var best = from, best_height = heights[0]
+  for at in 0..cells {
+    if at > 0 and heights[at - 1] >= heights[at] { continue }
+    if at + 1 < cells and heights[at + 1] > heights[at] { continue }
+    top = peak(edges[max(at - 1, 0)], edges[at + 1], height)
+    top_height = height(top)
+    if top_height > best_height { (best, best_height) = (top, top_height) }
+  }
+
+  best
+}
 
 // Finds where a function with one peak is highest, by a golden-section search. It never tries the
 // ends of the range.

@@ -65,6 +65,11 @@ fn expect_best(sample: [Sizes]) {
 
 test "no other settings explain the clusters better" (sample: Sample) { expect_best(sample) }
 
+test "of two peaks in the likelihood, the higher is found" {
+  // They're at discounts of 0 and about 0.53.
+  expect_best([[3], [2, 1, 1, 1, 2, 2, 2, 1, 2, 1, 2, 1]])
+}
+
 test "there are best settings for no repeats, and for nothing but repeats" {
   expect_best([List<ClusterSize>.filled(each(2, 12), 1)])
   expect_best([[each(2, 40)]])
