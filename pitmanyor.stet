@@ -74,6 +74,15 @@ pub type Process<Label: Key + Owned + Copy> {
   }
   // An identifier that's been used stays used.
   claim every method { @next_id >= old @next_id }
+  // Only `set_label` takes a label from a category that's still there. A lost label would split one
+  // word into two categories.
+  claim every method except [set_label] {
+    every category: Category {
+      if @has(category) and (old self).label(category) is not none {
+        @label(category) == (old self).label(category)
+      }
+    }
+  }
 
 // Starts a process with no categories, and just the root group, which has these settings.
 pub fn Process.new(root_settings: Settings) -> Process<Label> {
@@ -87,7 +96,7 @@ pub fn Process.add_group(edit self, parent: Group, group_settings: Settings) -> 
   require @has_group(parent)
   claim @has_group(result) and not (old self).has_group(result) and @parent(result) == parent
   claim every category: Category { @counts(result, category).uses == 0 }
-  claim @keeps_observations(old self)
+  claim @keeps_observations(old self) and identical(@labels, old @labels)
 
   hierarchy.add_group(edit @groups, parent.index, group_settings)
   Group { index: @groups.size - 1 }
@@ -117,6 +126,7 @@ pub fn Process.settings(self, group: Group) -> Settings {
 pub fn Process.set_settings(edit self, group: Group, group_settings: Settings) {
   require @has_group(group)
   claim identical(@settings(group), group_settings) and @keeps_observations(old self)
+  claim identical(@labels, old @labels)
 
   @groups[group.index].settings = group_settings
 }
@@ -196,7 +206,7 @@ pub fn Process.observe_category(edit self, group: Group, category: Category, edi
   require @has_group(group)
   claim fails == not (old self).has(category)
   claim if succeeds {
-    @observations_differ(old self, group, category, 1)
+    @observations_differ(old self, group, category, 1) and identical(@labels, old @labels)
   } else {
     identical(self, old self)
   }
@@ -241,6 +251,8 @@ pub fn Process.withdraw_category(edit self, group: Group, category: Category, ed
     identical(self, old self)
   }
 
+  claim @keeps_remaining_labels(old self)
+
   proof hierarchy.root_has_what_is_observed(@groups, category)
   if not @has(category) { fail :unknown_category }
   if @groups[group.index].observations_of(category) == 0 { fail :not_observed }
@@ -252,6 +264,9 @@ pub fn Process.withdraw_category(edit self, group: Group, category: Category, ed
 // The category that has this label, if there is one.
 pub fn Process.find(self, label: Label) -> Category? {
   claim if result is some(category) { @has(category) and @label(category) == label }
+  claim every category: Category {
+    if @label(category) == label { result == category }
+  }
 
   @labels.category(label)
 }
@@ -265,7 +280,9 @@ pub fn Process.set_label(edit self, category: Category, label: Label) fails Refu
     == (not (old self).has(category)
       or ((old self).find(label) is some(owner) and owner != category))
   claim if succeeds {
-    @find(label) == category and identical(@groups, old @groups)
+    @find(label) == category
+      and @keeps_other_labels(old self, category)
+      and identical(@groups, old @groups)
   } else {
     identical(self, old self)
   }
@@ -287,6 +304,7 @@ pub fn Process.observe(edit self, group: Group, label: Label, edit rng: Rng) -> 
   }
 
   claim @find(label) == result and @observations_differ(old self, group, result, 1)
+  claim @keeps_other_labels(old self, result)
 
   if @find(label) is some(category) {
     @observe_known(group, category, edit rng)
@@ -307,6 +325,8 @@ pub fn Process.withdraw(edit self, group: Group, label: Label, edit rng: Rng) fa
   } else {
     fails and identical(self, old self)
   }
+
+  claim @keeps_remaining_labels(old self)
 
   category = @find(label) else fail :unknown_category
   @withdraw_category(group, category, edit rng)
@@ -375,5 +395,17 @@ pub spec fn Process.keeps_observations(self, before: Process<Label>) -> Bool {
     @groups[index].parent == was.parent and every category: Category {
       @groups[index].observations_of(category) == was.observations_of(category)
     }
+  }
+}
+
+// Every category but this one has the label that it had, or still has none.
+pub spec fn Process.keeps_other_labels(self, before: Process<Label>, category: Category) -> Bool {
+  every other: Category { other == category or @label(other) == before.label(other) }
+}
+
+// So does every category that hasn't disappeared.
+pub spec fn Process.keeps_remaining_labels(self, before: Process<Label>) -> Bool {
+  every category: Category {
+    if @has(category) { @label(category) == before.label(category) }
   }
 }

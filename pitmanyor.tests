@@ -82,6 +82,9 @@ fn total_probability(process: Process<Text>, group: Group) -> F64 {
   total
 }
 
+// With only a few, random steps often use the same word.
+type Word = ant | bee | cat | dog
+
 // A step's numbers pick a group, and one of the categories that there have ever been.
 type Step =
   | add_group(u8)
@@ -89,6 +92,10 @@ type Step =
   | observe_new(u8)
   | observe(u8, u8)
   | withdraw(u8, u8)
+  | observe_word(u8, Word)
+  | withdraw_word(u8, Word)
+  | set_label(u8, Word)
+  | set_settings(u8, Settings)
   | resample
   | fit(Sharing)
 
@@ -96,6 +103,7 @@ test "it agrees with a plain list of observations" (seed: u8, steps: List<Step>)
   var rng = random.new(seed), process = Process<Text>.new(usual())
   var groups: List<Group> = [root], observed = List<(Group, Category)>()
   var issued: List<Category> = [process.observe_new(root, edit rng)]
+  var named = Map<Word, Category>()
   observed.push((root, issued[0]))
   for step in steps {
     match step {
@@ -124,6 +132,41 @@ test "it agrees with a plain list of observations" (seed: u8, steps: List<Step>)
           expect process.observe_category(group, category, edit rng) fails :unknown_category
         }
       }
+      :observe_word(pick, word) => {
+        category = process.observe(picked(groups, pick), word.name, edit rng)
+        if not named.has(word) {
+          expect not issued.has(category)
+          issued.push(category)
+          named[word] = category
+        }
+
+        expect category == named[word]
+        observed.push((picked(groups, pick), category))
+      }
+      :withdraw_word(pick, word) => {
+        group = picked(groups, pick)
+        if not named.has(word) {
+          expect process.withdraw(group, word.name, edit rng) fails :unknown_category
+        } else if observed.find((group, named[word])) is some(at) {
+          process.withdraw(group, word.name, edit rng)
+          _ = observed.remove(at)
+        } else {
+          expect process.withdraw(group, word.name, edit rng) fails :not_observed
+        }
+      }
+      :set_label(which, word) => {
+        category = picked(issued, which)
+        if not is_observed(observed, category) {
+          expect process.set_label(category, word.name) fails :unknown_category
+        } else if named.has(word) and named[word] != category {
+          expect process.set_label(category, word.name) fails :label_taken
+        } else {
+          process.set_label(category, word.name)
+          named.retain((_, owner) => owner != category)
+          named[word] = category
+        }
+      }
+      :set_settings(pick, chosen) => process.set_settings(picked(groups, pick), chosen)
       :resample => process.resample(edit rng)
       :fit(sharing) => process.fit(edit rng, sharing, rounds: 1)
       :withdraw(pick, which) => {
@@ -131,14 +174,18 @@ test "it agrees with a plain list of observations" (seed: u8, steps: List<Step>)
         if observed.find((group, category)) is some(at) {
           process.withdraw_category(group, category, edit rng)
           _ = observed.remove(at)
+        } else if is_observed(observed, category) {
+          expect process.withdraw_category(group, category, edit rng) fails :not_observed
         } else {
-          expect process.withdraw_category(group, category, edit rng) fails _
+          expect process.withdraw_category(group, category, edit rng) fails :unknown_category
         }
       }
     }
 
     expect issued.all(category => process.has(category) == is_observed(observed, category))
     for group in groups { expect_counts(process, group, observed) }
+    named.retain((_, category) => is_observed(observed, category))
+    expect_labels(process, issued, named)
   }
 }
 
@@ -161,6 +208,15 @@ fn expect_counts(process: Process<Text>, group: Group, observed: [(Group, Catego
     expect counts.uses
       == counts.observations + children.sum(child => process.counts(child, category).requests)
   }
+}
+
+fn expect_labels(process: Process<Text>, issued: [Category], named: Map<Word, Category>) {
+  for word in Word.all {
+    expect process.find(word.name) == named.get(word)
+    if named.get(word) is some(category) { expect process.label(category) == word.name }
+  }
+
+  expect issued.count(category => process.label(category) is not none) == named.size
 }
 
 test "groups that observe the same label share its category" {
