@@ -83,10 +83,13 @@ pub type Process<Label: Key + Owned + Copy> {
       }
     }
   }
+  // No other call changes a group's settings.
+  claim every method except [set_settings, fit] { hierarchy.same_settings(@groups, old @groups) }
 
 // Starts a process with no categories, and just the root group, which has these settings.
 pub fn Process.new(root_settings: Settings) -> Process<Label> {
   claim every category: Category { not result.has(category) }
+  claim identical(result.settings(root), root_settings)
 
   Process { groups: [Tally.new(none, root_settings)], labels: Labels.new(), next_id: 0 }
 }
@@ -96,6 +99,7 @@ pub fn Process.add_group(edit self, parent: Group, group_settings: Settings) -> 
   require @has_group(parent)
   claim @has_group(result) and not (old self).has_group(result) and @parent(result) == parent
   claim every category: Category { @counts(result, category).uses == 0 }
+  claim identical(@settings(result), group_settings)
   claim @keeps_observations(old self) and identical(@labels, old @labels)
 
   hierarchy.add_group(edit @groups, parent.index, group_settings)
@@ -126,7 +130,20 @@ pub fn Process.settings(self, group: Group) -> Settings {
 pub fn Process.set_settings(edit self, group: Group, group_settings: Settings) {
   require @has_group(group)
   claim identical(@settings(group), group_settings) and @keeps_observations(old self)
-  claim identical(@labels, old @labels)
+  claim identical(@labels, old @labels) and @groups.size == old @groups.size
+  claim every other: Group {
+    if @has_group(other) and other != group {
+      identical(@settings(other), (old self).settings(other))
+    }
+  }
+
+  claim every place: Group {
+    every category: Category {
+      if @has_group(place) {
+        @counts(place, category) == (old self).counts(place, category)
+      }
+    }
+  }
 
   @groups[group.index].settings = group_settings
 }

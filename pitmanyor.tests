@@ -87,7 +87,7 @@ type Word = ant | bee | cat | dog
 
 // A step's numbers pick a group, and one of the categories that there have ever been.
 type Step =
-  | add_group(u8)
+  | add_group(u8, Settings)
   | draw(u8)
   | observe_new(u8)
   | observe(u8, u8)
@@ -103,11 +103,14 @@ test "it agrees with a plain list of observations" (seed: u8, steps: List<Step>)
   var rng = random.new(seed), process = Process<Text>.new(usual())
   var groups: List<Group> = [root], observed = List<(Group, Category)>()
   var issued: List<Category> = [process.observe_new(root, edit rng)]
-  var named = Map<Word, Category>()
+  var named = Map<Word, Category>(), in_force: List<Settings> = [usual()]
   observed.push((root, issued[0]))
   for step in steps {
     match step {
-      :add_group(parent) => groups.push(process.add_group(picked(groups, parent), usual()))
+      :add_group(parent, chosen) => {
+        groups.push(process.add_group(picked(groups, parent), chosen))
+        in_force.push(chosen)
+      }
       :draw(pick) => {
         category = process.draw(picked(groups, pick), edit rng)
         if not is_observed(observed, category) {
@@ -166,9 +169,15 @@ test "it agrees with a plain list of observations" (seed: u8, steps: List<Step>)
           named[word] = category
         }
       }
-      :set_settings(pick, chosen) => process.set_settings(picked(groups, pick), chosen)
+      :set_settings(pick, chosen) => {
+        process.set_settings(picked(groups, pick), chosen)
+        in_force[Int(pick) % groups.size] = chosen
+      }
       :resample => process.resample(edit rng)
-      :fit(sharing) => process.fit(edit rng, sharing, rounds: 1)
+      :fit(sharing) => {
+        process.fit(edit rng, sharing, rounds: 1)
+        in_force = groups.map(group => process.settings(group))
+      }
       :withdraw(pick, which) => {
         (group, category) = (picked(groups, pick), picked(issued, which))
         if observed.find((group, category)) is some(at) {
@@ -186,6 +195,7 @@ test "it agrees with a plain list of observations" (seed: u8, steps: List<Step>)
     for group in groups { expect_counts(process, group, observed) }
     named.retain((_, category) => is_observed(observed, category))
     expect_labels(process, issued, named)
+    expect groups.map(group => process.settings(group)) == in_force
   }
 }
 

@@ -84,10 +84,12 @@ pub fn add_use(
   proved require is_balanced_but(groups, group, category, Int(source is :request))
   claim is_balanced(groups)
   claim observations_differ(groups, old groups, group, category, Int(source is :observation))
+  claim same_settings(groups, old groups)
   claim terminates
 
   var at = group, from = source
   loop {
+    invariant same_settings(groups, old groups)
     invariant at < groups.size and is_balanced_but(groups, at, category, Int(from is :request))
     invariant from is :request or (at == group and source is :observation)
     invariant observations_differ(
@@ -120,10 +122,12 @@ pub fn remove_use(
   proved require is_balanced(groups)
   claim is_balanced_but(groups, group, category, Int(source is :request))
   claim observations_differ(groups, old groups, group, category, -Int(source is :observation))
+  claim same_settings(groups, old groups)
   claim terminates
 
   var at = group, from = source
   loop {
+    invariant same_settings(groups, old groups)
     invariant at <= group and is_tree(groups) and groups[at].has_use(category, from)
     invariant from is :request or (at == group and source is :observation)
     invariant observations_differ(
@@ -158,6 +162,7 @@ pub fn remove_use(
 pub fn resample(edit groups: [Tally], edit rng: Rng) {
   proved require is_balanced(groups)
   claim is_balanced(groups) and same_observations(groups, old groups)
+  claim same_settings(groups, old groups)
 
   for group in reverse 1..groups.size {
     for category in groups[group].categories() {
@@ -171,6 +176,7 @@ pub fn resample(edit groups: [Tally], edit rng: Rng) {
 fn resample_use(edit groups: [Tally], group: Size, category: Category, edit rng: Rng) {
   proved require is_balanced(groups) and group < groups.size
   claim is_balanced(groups) and same_observations(groups, old groups)
+  claim same_settings(groups, old groups)
 
   // A single use can only be in a cluster of its own.
   if groups[group].uses_of(category) < 2 { return }
@@ -242,4 +248,10 @@ pub spec fn observations_differ(
 // The groups and all their observations are as they were.
 pub spec fn same_observations(groups: [Tally], before: [Tally]) -> Bool {
   observations_differ(groups, before, 0, Category { id: 0 }, 0)
+}
+
+// The groups that there were before have the same settings.
+pub spec fn same_settings(groups: [Tally], before: [Tally]) -> Bool {
+  groups.size >= before.size
+    and every index in 0..before.size { identical(groups[index].settings, before[index].settings) }
 }

@@ -19,6 +19,10 @@ pub InvalidSettings is Shown {
 }
 
 pub fn Settings.new(discount: F64, concentration: F64) -> Settings fails InvalidSettings {
+  claim if succeeds {
+    identical(result.discount, discount) and identical(result.concentration, concentration)
+  }
+
   if not 0.0 <= discount < 1.0 { fail :discount }
   if not -discount < concentration <= F64.max_value() { fail :concentration }
   Settings { discount, concentration }

@@ -158,7 +158,7 @@ pub spec fn Tally.has_use(self, category: Category, source: Source) -> Bool {
   }
 }
 
-// This category's three counts differ from `before` by these amounts, and no other's differ.
+// This category's three counts differ from `before` by these amounts, and nothing else differs.
 pub spec fn Tally.is_changed_by(
   self,
   before: Tally,
@@ -167,7 +167,7 @@ pub spec fn Tally.is_changed_by(
   uses: Int,
   clusters: Int,
 ) -> Bool {
-  @parent == before.parent and every other: Category {
+  @parent == before.parent and identical(@settings, before.settings) and every other: Category {
     @observations_of(other)
         == before.observations_of(other) + if other == category { observations } else { 0 }
       and @uses_of(other) == before.uses_of(other) + if other == category { uses } else { 0 }
