@@ -161,6 +161,11 @@ pub fn Process.category_count(self, group: Group) -> Size {
 // The categories that a group uses, with the most used first, and the oldest first among equals.
 pub fn Process.categories(self, group: Group) -> List<Category> {
   require @has_group(group)
+  claim result.size == @category_count(group)
+  claim every category: Category { result.has(category) == (@counts(group, category).uses > 0) }
+  claim every later in 0..result.size {
+    every earlier in 0..later { @ranks_before(group, result[earlier], result[later]) }
+  }
 
   counted = @groups[group.index]
   counted.categories().sorted_by(category => (-counted.uses_of(category), category.id))
@@ -394,6 +399,14 @@ pub fn Process.fit(edit self, edit rng: Rng, sharing: Sharing = :separate, round
 
 // Whether this identifier has ever been given to a category.
 pub spec fn Process.has_issued(self, category: Category) -> Bool { category.id < @next_id }
+
+// The group uses `first` more than `second`, or as much and `first` is older.
+pub spec fn Process.ranks_before(self, group: Group, first: Category, second: Category) -> Bool {
+  require @has_group(group)
+
+  lead = @counts(group, first).uses - @counts(group, second).uses
+  lead > 0 or (lead == 0 and first.id < second.id)
+}
 
 // The groups and their observations are as they were, but for this change to one count.
 pub spec fn Process.observations_differ(

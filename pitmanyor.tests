@@ -63,6 +63,22 @@ test "probabilities follow the counts up the tree" {
   expect process.categories(root) == [bee, ant]
 }
 
+test "a parent's categories are listed by its uses, and not by its own observations" {
+  var rng = random.new(1), process = Process<Text>.new(usual())
+  rare = process.observe(root, "rare", edit rng)
+  common = process.observe(process.add_group(root, usual()), "common", edit rng)
+  process.observe(process.add_group(root, usual()), "common", edit rng)
+  expect process.categories(root) == [common, rare]
+}
+
+test "categories that tie are listed oldest first, whatever order the group met them in" {
+  var rng = random.new(1), process = Process<Text>.new(usual())
+  north = process.add_group(root, usual())
+  by_age = ["ant", "bee", "cat"].map(word => process.observe(root, word, edit rng))
+  for word in ["bee", "cat", "ant"] { process.observe(north, word, edit rng) }
+  expect process.categories(north) == by_age
+}
+
 test "the most extreme settings still draw" {
   discount = each(0.0, 1e-300, 1.0 - F64.epsilon() / 2.0)
   extreme = Settings.new(discount, each((-discount).nextafter(1.0), F64.max_value()))
@@ -192,7 +208,11 @@ test "it agrees with a plain list of observations" (seed: u8, steps: List<Step>)
     }
 
     expect issued.all(category => process.has(category) == is_observed(observed, category))
-    for group in groups { expect_counts(process, group, observed) }
+    for group in groups {
+      expect_counts(process, group, observed)
+      expect_order(process, group, issued)
+    }
+
     named.retain((_, category) => is_observed(observed, category))
     expect_labels(process, issued, named)
     expect groups.map(group => process.settings(group)) == in_force
@@ -218,6 +238,13 @@ fn expect_counts(process: Process<Text>, group: Group, observed: [(Group, Catego
     expect counts.uses
       == counts.observations + children.sum(child => process.counts(child, category).requests)
   }
+}
+
+// `issued` has the oldest first, and the sort keeps that order among equals.
+fn expect_order(process: Process<Text>, group: Group, issued: [Category]) {
+  used = issued.filter(category => process.counts(group, category).uses > 0)
+  expect process.categories(group)
+    == used.sorted_by(category => -process.counts(group, category).uses)
 }
 
 fn expect_labels(process: Process<Text>, issued: [Category], named: Map<Word, Category>) {
