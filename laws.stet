@@ -25,3 +25,30 @@ pub proof fn lasts_while_observed(process: Process<Text>, category: Category) {
 
   hierarchy.root_has_what_is_observed(process.groups, category)
 }
+
+// The root has made exactly one request for each category, and none for one that's gone.
+pub proof fn root_requests_each_category_once(process: Process<Text>, category: Category) {
+  claim process.counts(root, category).requests == Int(process.has(category))
+  claim process.totals(root).requests == process.category_count(root)
+}
+
+// A group's totals are the sums of its counts.
+pub proof fn totals_add_up(process: Process<Text>, group: Group) {
+  require process.has_group(group)
+
+  spec totals = process.totals(group)
+  spec used = process.groups[group.index].categories()
+
+  claim totals.observations == used.sum(category => process.counts(group, category).observations)
+  claim totals.uses == used.sum(category => process.counts(group, category).uses)
+  claim totals.requests == used.sum(category => process.counts(group, category).requests)
+}
+
+// A group that uses a category has requested it, but no more often than it has used it.
+pub proof fn requests_are_among_uses(process: Process<Text>, group: Group, category: Category) {
+  require process.has_group(group)
+
+  spec counts = process.counts(group, category)
+
+  claim min(counts.uses, 1) <= counts.requests <= counts.uses
+}

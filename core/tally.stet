@@ -33,6 +33,8 @@ pub type Tally {
   claim @observations == @entries.values().sum(entry => entry.observations)
   claim @uses == @entries.values().sum(entry => entry.clusters.uses)
   claim @clusters == @entries.values().sum(entry => entry.clusters.number)
+  // The root's requests are answered by fresh categories, so no two of its clusters share one.
+  claim every _, entry in @entries { @parent is not none or entry.clusters.number == 1 }
 
 pub fn Tally.new(parent: Size?, settings: Settings) -> Tally { Tally { parent, settings } }
 
@@ -96,6 +98,7 @@ pub fn Tally.add(
   may_join: Bool,
   edit rng: Rng,
 ) -> Bool {
+  proved require may_join or @parent is not none
   claim result == not (may_join and (old self).has(category))
   claim @is_changed_by(old self, category, Int(source is :observation), 1, Int(result))
 
