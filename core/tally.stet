@@ -35,6 +35,11 @@ pub type Tally {
   claim @clusters == @entries.values().sum(entry => entry.clusters.number)
   // The root's requests are answered by fresh categories, so no two of its clusters share one.
   claim every _, entry in @entries { @parent is not none or entry.clusters.number == 1 }
+  // The weights that a draw chooses by are in step with the counts.
+  claim @joined.values
+    == @entries.values().map(entry => entry.clusters.uses - entry.clusters.number)
+  claim @opened.values == @entries.values().map(entry => entry.clusters.number)
+  claim @joined.values.sum() == @uses - @clusters and @opened.values.sum() == @clusters
 
 pub fn Tally.new(parent: Size?, settings: Settings) -> Tally { Tally { parent, settings } }
 
