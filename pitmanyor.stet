@@ -16,7 +16,7 @@ import ./core/growth
 import ./core/hierarchy
 import ./core/labels { Labels }
 import ./core/settings
-import ./core/tally { Tally }
+import ./core/tally { Tally, out_of_room }
 
 pub type Settings = settings.Settings
 pub type InvalidSettings = settings.InvalidSettings
@@ -208,6 +208,7 @@ pub fn Process.novelty(self, group: Group) -> F64 {
 // Draws a category, and records it as an observation of the group.
 pub fn Process.draw(edit self, group: Group, edit rng: Rng) -> Category {
   require @has_group(group)
+  claim never panics except [out_of_room]
   claim (old self).has(result) or not (old self).has_issued(result)
   claim @observations_differ(old self, group, result, 1) and identical(@labels, old @labels)
 
@@ -226,6 +227,7 @@ pub fn Process.draw(edit self, group: Group, edit rng: Rng) -> Category {
 pub fn Process.observe_category(edit self, group: Group, category: Category, edit rng: Rng)
     fails Refusal {
   require @has_group(group)
+  claim never panics except [out_of_room]
   claim fails == not (old self).has(category)
   claim if succeeds {
     @observations_differ(old self, group, category, 1) and identical(@labels, old @labels)
@@ -251,13 +253,14 @@ fn Process.observe_known(edit self, group: Group, category: Category, edit rng: 
 // Records an observation of a category that's never been seen, and returns that category.
 pub fn Process.observe_new(edit self, group: Group, edit rng: Rng) -> Category {
   require @has_group(group)
+  claim never panics except [out_of_room]
   claim not (old self).has_issued(result) and @has_issued(result)
   claim @observations_differ(old self, group, result, 1) and identical(@labels, old @labels)
 
   category = Category { id: @next_id }
   hierarchy.add_use(edit @groups, group.index, category, :observation, root.index, edit rng)
   proof hierarchy.same_observations_same_categories(@groups, old @groups, category)
-  @next_id += 1
+  @next_id = @next_id.checked_add(1) else out_of_room()
   category
 }
 
@@ -266,6 +269,7 @@ pub fn Process.observe_new(edit self, group: Group, edit rng: Rng) -> Category {
 pub fn Process.withdraw_category(edit self, group: Group, category: Category, edit rng: Rng)
     fails Refusal {
   require @has_group(group)
+  claim never panics
   claim fails == ((old self).counts(group, category).observations == 0)
   claim if succeeds {
     @observations_differ(old self, group, category, -1)
@@ -298,6 +302,7 @@ pub fn Process.label(self, category: Category) -> read Label? { @labels.label(ca
 
 // Names a category, such as one that a draw invented. It replaces any label that it had.
 pub fn Process.set_label(edit self, category: Category, label: Label) fails Refusal {
+  claim never panics
   claim fails
     == (not (old self).has(category)
       or ((old self).find(label) is some(owner) and owner != category))
@@ -319,6 +324,7 @@ pub fn Process.set_label(edit self, category: Category, label: Label) fails Refu
 // Records an observation of the category that has this label, or of a fresh one if none does.
 pub fn Process.observe(edit self, group: Group, label: Label, edit rng: Rng) -> ignorable Category {
   require @has_group(group)
+  claim never panics except [out_of_room]
   claim if (old self).find(label) is some(known) {
     result == known
   } else {
@@ -341,6 +347,7 @@ pub fn Process.observe(edit self, group: Group, label: Label, edit rng: Rng) -> 
 // Takes back one of a group's own observations of the category that has this label.
 pub fn Process.withdraw(edit self, group: Group, label: Label, edit rng: Rng) fails Refusal {
   require @has_group(group)
+  claim never panics
   claim if (old self).find(label) is some(category)
       and (old self).counts(group, category).observations > 0 {
     succeeds and @observations_differ(old self, group, category, -1)
@@ -379,6 +386,7 @@ pub fn Process.forecast(
 // has to guess that from what came before it, so call this a few times after seeding child groups,
 // to lose the effect of the data's order. It takes about as long as observing everything again.
 pub fn Process.resample(edit self, edit rng: Rng) {
+  claim never panics except [out_of_room]
   claim @keeps_observations(old self) and identical(@labels, old @labels)
 
   hierarchy.resample(edit @groups, edit rng)

@@ -26,6 +26,7 @@ pub fn Clusters.new() -> Clusters {
 
 // Adds a use in a cluster of its own.
 pub fn Clusters.open(edit self) {
+  proved require @uses < Int.max_value()
   claim @uses == old @uses + 1 and @number == old @number + 1
 
   add_cluster(edit @bins, 1)
@@ -36,6 +37,7 @@ pub fn Clusters.open(edit self) {
 // Adds a use to a cluster, which is chosen by its size less the discount.
 pub fn Clusters.join(edit self, settings: Settings, edit rng: Rng) {
   require @uses > 0
+  proved require @uses < Int.max_value()
   claim @uses == old @uses + 1 and @number == old @number
 
   offset = rng.float() * settings.weight(@uses, @number)
@@ -60,6 +62,8 @@ pub fn Clusters.leave(edit self, edit rng: Rng) -> Bool {
 // Lays the bins' weights end to end, and returns the position of the bin that covers this offset.
 // It starts from the largest clusters, which usually have most of the weight.
 fn bin_at(bins: [Bin], offset: F64, weight: pure fn(Bin) -> F64) -> Size {
+  claim result < max(bins.size, 1)
+
   var remaining = offset
   for at in reverse 1..bins.size {
     remaining -= weight(bins[at])
@@ -70,6 +74,7 @@ fn bin_at(bins: [Bin], offset: F64, weight: pure fn(Bin) -> F64) -> Size {
 }
 
 fn add_cluster(edit bins: List<Bin>, size: Positive) {
+  proved require bins.sum(bin => bin.number) < Int.max_value()
   claim bins.sum(bin => bin.size * bin.number)
     == (old bins).sum(bin => bin.size * bin.number) + size
   claim bins.sum(bin => bin.number) == (old bins).sum(bin => bin.number) + 1
@@ -84,6 +89,7 @@ fn add_cluster(edit bins: List<Bin>, size: Positive) {
 
 // Removes one cluster from the bin at this position, and returns its size.
 fn remove_cluster(edit bins: List<Bin>, at: Size) -> Positive {
+  proved require at < bins.size
   claim bins.sum(bin => bin.size * bin.number)
     == (old bins).sum(bin => bin.size * bin.number) - result
   claim bins.sum(bin => bin.number) == (old bins).sum(bin => bin.number) - 1

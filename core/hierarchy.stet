@@ -18,7 +18,7 @@ pub fn add_group(edit groups: List<Tally>, parent: Size, settings: Settings) {
 // Chooses where a draw from this group joins a cluster. It returns none if even the root opens one.
 pub fn joining_group(groups: [Tally], group: Size, edit rng: Rng) -> Size? {
   proved require is_tree(groups) and group < groups.size
-  claim if result is some(at) { at < groups.size }
+  claim if result is some(at) { at < groups.size and groups[at].uses > 0 }
   claim terminates
 
   var at = group

@@ -21,7 +21,7 @@ pub type Tally {
   pub readonly parent: Size?,
   pub settings: Settings,
   pub readonly observations: Int = 0,
-  pub readonly uses: Int = 0,
+  pub readonly uses: Size = 0,
   pub readonly clusters: Int = 0,
   entries: Map<Category, Entry> = Map(),
   joined: Weights = Weights.new(),
@@ -33,6 +33,7 @@ pub type Tally {
   claim @observations == @entries.values().sum(entry => entry.observations)
   claim @uses == @entries.values().sum(entry => entry.clusters.uses)
   claim @clusters == @entries.values().sum(entry => entry.clusters.number)
+  claim 0 <= @observations <= @uses and 0 <= @clusters <= @uses
   // The root's requests are answered by fresh categories, so no two of its clusters share one.
   claim every _, entry in @entries { @parent is not none or entry.clusters.number == 1 }
   // The weights that a draw chooses by are in step with the counts.
@@ -85,6 +86,9 @@ pub fn Tally.choose(self, edit rng: Rng) -> Category {
   claim @has(result)
 
   repeats = @uses - @clusters
+  prove @clusters >= 1
+  prove if repeats == 0 { @settings.weight(@uses, @clusters) > 0.0 }
+  prove if repeats == 0 { F64(repeats) / @settings.weight(@uses, @clusters) <= 0.0 }
   position = if rng.chance(F64(repeats) / @settings.weight(@uses, @clusters)) {
     @joined.position_at(rng.below(repeats))
   } else {
@@ -107,6 +111,7 @@ pub fn Tally.add(
   claim result == not (may_join and (old self).has(category))
   claim @is_changed_by(old self, category, Int(source is :observation), 1, Int(result))
 
+  uses = Size.of(@uses + 1) else out_of_room()
   size_before = @entries.size
   position =
     @entries.position_or_insert(category, Entry { observations: 0, clusters: Clusters.new() })
@@ -118,7 +123,7 @@ pub fn Tally.add(
   edit entry = @entries.value_at(position)
   entry.observations += Int(source is :observation)
   @observations += Int(source is :observation)
-  @uses += 1
+  @uses = uses
   if may_join and entry.clusters.uses > 0 {
     entry.clusters.join(@settings, edit rng)
     @joined.add(position, 1)
@@ -156,8 +161,12 @@ pub fn Tally.remove(edit self, category: Category, source: Source, edit rng: Rng
     @opened.swap_remove(position)
   }
 
+  proof totals_are_ordered(@entries.values())
   has_closed
 }
+
+// At a use every nanosecond, it would take two years to get here.
+pub fn out_of_room() -> never { panic("a count has passed 2^56") }
 
 pub spec fn Tally.has_use(self, category: Category, source: Source) -> Bool {
   match source {
@@ -182,4 +191,12 @@ pub spec fn Tally.is_changed_by(
       and @clusters_of(other)
         == before.clusters_of(other) + if other == category { clusters } else { 0 }
   }
+}
+
+proof fn totals_are_ordered(entries: [Entry]) {
+  require every entry in entries { 0 <= entry.observations <= entry.clusters.uses }
+  claim 0 <= entries.sum(entry => entry.observations) <= entries.sum(entry => entry.clusters.uses)
+  claim 0
+    <= entries.sum(entry => entry.clusters.number)
+    <= entries.sum(entry => entry.clusters.uses)
 }

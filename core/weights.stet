@@ -42,6 +42,8 @@ pub fn Weights.add(edit self, position: Size, amount: Int) {
     }
 
     proof next_cover(at)
+    proof totals_are_ordered(@values, first_covered(at), at + 1)
+    prove @sums[at] + amount == covered(@values, at)
     @sums[at] += amount
     at += span(at)
   }

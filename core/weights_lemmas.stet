@@ -47,3 +47,8 @@ proof fn totals_after_add(values: [Int], position: Int, amount: Int) {
       == total_before(values, end) + if position < end { amount } else { 0 }
   }
 }
+
+proof fn totals_are_ordered(values: [Int], start: Int, end: Int) {
+  require are_valid(values) and 0 <= start <= end <= values.size
+  claim 0 <= total_before(values, start) <= total_before(values, end) <= Int.max_value()
+}
