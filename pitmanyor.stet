@@ -7,6 +7,8 @@
 
 pub module
 
+must only panic explicitly
+
 part laws
 
 import random { Rng }
@@ -364,6 +366,8 @@ pub fn Process.withdraw(edit self, group: Group, label: Label, edit rng: Rng) fa
 // The mean number of fresh categories that this many more draws from the root would bring. It's
 // exact apart from rounding, and takes microseconds however far ahead it looks.
 pub fn Process.expected_new(self, draws: Size) -> F64 {
+  claim never panics
+
   supply = @groups[root.index]
   growth.expected_openings(supply.settings, supply.uses, supply.clusters, draws)
 }
@@ -378,6 +382,8 @@ pub fn Process.forecast(
   runs: Runs = 1000,
 ) -> Forecast {
   require @has_group(group)
+  claim never panics
+  claim result.new_to_group.is_at_most(draws) and result.fresh.is_at_most(draws)
 
   forecast.simulate_draws(@groups, group.index, draws, runs, edit rng)
 }

@@ -79,7 +79,7 @@ test "categories that tie are listed oldest first, whatever order the group met 
   expect process.categories(north) == by_age
 }
 
-test "the most extreme settings still draw" {
+test "the most extreme settings still draw, forecast and fit" {
   discount = each(0.0, 1e-300, 1.0 - F64.epsilon() / 2.0)
   extreme = Settings.new(discount, each((-discount).nextafter(1.0), F64.max_value()))
   var rng = random.new(1), process = Process<Text>.new(extreme)
@@ -89,6 +89,14 @@ test "the most extreme settings still draw" {
   }
 
   expect process.totals(north).observations == 100
+  expect total_probability(process, north).is_near(1.0, 1e-12)
+
+  expect 0.0 <= process.expected_new(100) <= 100.0 + 1e-9
+  forecast = process.forecast(north, 100, edit rng, runs: 10)
+  expect forecast.fresh.mean() <= forecast.new_to_group.mean() <= 100.0
+
+  // The fit's search has the only panics that aren't proved to be out of reach.
+  process.fit(edit rng, each(:separate, :by_depth), rounds: 3)
   expect total_probability(process, north).is_near(1.0, 1e-12)
 }
 

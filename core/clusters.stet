@@ -7,7 +7,7 @@
 import random { Rng }
 import ./settings { Settings }
 
-type Positive = Int where it >= 1
+pub type Positive = Int where it >= 1
 
 // There are `number` clusters that each have `size` uses.
 pub data Bin { size: Positive, number: Positive }

@@ -1,5 +1,6 @@
 // Finds the settings that best explain some groups' clusters.
 
+import ./clusters { Positive }
 import ./settings { Settings }
 import ./tally { Tally }
 
@@ -14,11 +15,12 @@ const lowest_strength = 1e-15
 // Each step narrows the range by the golden ratio, so this many leave a ten-millionth of it.
 const search_steps = 34
 
-// All that the likelihood depends on. Each map says how many times each number occurs.
+// All that the likelihood depends on. Each map says how many times each number occurs. The
+// clusters are counted in floats, since nothing bounds their total over many groups.
 pub type Evidence {
-  group_uses: Map<Int, Int> = Map(),
-  group_clusters: Map<Int, Int> = Map(),
-  cluster_sizes: Map<Int, Int> = Map(),
+  group_uses: Map<Size, Int> = Map(),
+  group_clusters: Map<Size, Int> = Map(),
+  cluster_sizes: Map<Positive, F64> = Map(),
 }
 
 pub fn Evidence.new() -> Evidence { Evidence {} }
@@ -28,7 +30,7 @@ pub fn Evidence.add(edit self, group: Tally) {
   if group.uses < 2 { return }
   @group_uses.increment(group.uses)
   @group_clusters.increment(group.clusters)
-  group.each_bin(bin => @cluster_sizes.get_or_insert(bin.size, 0) += bin.number)
+  group.each_bin(bin => @cluster_sizes.get_or_insert(bin.size, 0.0) += F64(bin.number))
 }
 
 // The settings with the highest likelihood times prior, or none if there's no evidence.
@@ -61,9 +63,7 @@ fn Evidence.best_strength(self, discount: F64) -> F64 {
 // but repeats, would be explained best by settings that aren't valid.
 fn Evidence.size_score(self, discount: F64) -> F64 {
   var score = 2.0 * (-discount).log1p()
-  for size, times in @cluster_sizes {
-    score += F64(times) * ln_rising(1.0 - discount, 1.0, size - 1)
-  }
+  for size, times in @cluster_sizes { score += times * ln_rising(1.0 - discount, 1.0, size - 1) }
 
   score
 }

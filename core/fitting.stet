@@ -33,11 +33,21 @@ pub fn fit(edit groups: [Tally], sharing: Sharing, rounds: Rounds, edit rng: Rng
 
 // Lists each set of groups that share their settings.
 fn pools_of(groups: [Tally], sharing: Sharing) -> List<List<Size>> {
+  proved require hierarchy.is_tree(groups)
+  claim every pool in result {
+    every group in pool { group < groups.size }
+  }
+
   match sharing {
     :separate => List.filled_by(groups.size, group => [Size(group)])
     :by_depth => {
       var depths = List<Int>(), pools = Map<Int, List<Size>>()
       for index, group in groups {
+        invariant depths.size == index and every depth in depths { 0 <= depth < index }
+        invariant every _, pool in pools {
+          every member in pool { member < groups.size }
+        }
+
         depth = if group.parent is some(parent) { depths[parent] + 1 } else { 0 }
         depths.push(depth)
         pools.get_or_insert(depth, []).push(index)
@@ -49,6 +59,7 @@ fn pools_of(groups: [Tally], sharing: Sharing) -> List<List<Size>> {
 }
 
 fn fit_pool(edit groups: [Tally], pool: [Size]) {
+  proved require every group in pool { group < groups.size }
   proved require hierarchy.is_balanced(groups)
   claim hierarchy.is_balanced(groups) and hierarchy.same_observations(groups, old groups)
 

@@ -24,8 +24,11 @@ pub fn Estimate.mean(self) -> F64 {
 // and 0.95 give a range that has at least nine runs in ten.
 pub fn Estimate.quantile(self, fraction: F64) -> Int {
   require 0.0 <= fraction <= 1.0
+  claim @sorted.has(result)
 
-  @sorted[@sorted.size.partition_point(at => F64(at + 1) / F64(@sorted.size) < fraction)]
+  // If no earlier outcome is enough, the last one is.
+  last = @sorted.size - 1
+  @sorted[last.partition_point(at => F64(at + 1) / F64(@sorted.size) < fraction)]
 }
 
 pub data Forecast {
@@ -48,13 +51,20 @@ pub fn simulate_draws(
   edit rng: Rng,
 ) -> Forecast {
   proved require hierarchy.is_tree(groups) and group < groups.size
+  claim result.new_to_group.is_at_most(draws) and result.fresh.is_at_most(draws)
 
   ancestors = ancestors_of(groups, group)
   var new_to_group = List<Int>(), fresh = List<Int>()
   for _ in 0..runs {
+    invariant every outcome in new_to_group { 0 <= outcome <= draws }
+    invariant every outcome in fresh { 0 <= outcome <= draws }
+
     var run = Run { ancestors }
-    for _ in 0..count_requests(groups[group], draws, edit rng) {
-      run.answer_request(groups, group, edit rng)
+    for answered in 0..count_requests(groups[group], draws, edit rng) {
+      invariant have_grown(run.ancestors, groups, answered)
+      invariant 0 <= run.fresh and run.borrowed.size + run.fresh <= answered
+
+      run.answer_request(groups, group, proof_only(answered), edit rng)
     }
 
     new_to_group.push(run.borrowed.size + run.fresh)
@@ -70,9 +80,11 @@ pub fn simulate_draws(
 // The group's parent comes first, and the root last.
 fn ancestors_of(groups: [Tally], group: Size) -> List<Level> {
   proved require hierarchy.is_tree(groups) and group < groups.size
+  claim have_grown(result, groups, 0)
 
   var ancestors = List<Level>(), at = group
   loop {
+    invariant at < groups.size and have_grown(ancestors, groups, 0)
     decreases at
 
     at = groups[at].parent else return ancestors
@@ -84,8 +96,11 @@ fn ancestors_of(groups: [Tally], group: Size) -> List<Level> {
 // chance only falls until one does. So it skips ahead as if the chance had stayed the same, and
 // then keeps that opening by the share of the chance that's left.
 fn count_requests(tally: Tally, draws: Size, edit rng: Rng) -> Int {
+  claim 0 <= result <= draws
+
   var done = 0, requests = 0
   loop {
+    invariant 0 <= requests <= done <= draws
     decreases draws - done
 
     clusters = tally.clusters + requests
@@ -107,8 +122,24 @@ fn failures_before_success(chance: F64, edit rng: Rng) -> Size? {
   Size.of(try failures.floor().to_int())
 }
 
-fn Run.answer_request(edit self, groups: [Tally], group: Size, edit rng: Rng) {
-  for edit level in @ancestors {
+// `answered` is the number of requests that came before this one in the run.
+fn Run.answer_request(
+  edit self,
+  groups: [Tally],
+  group: Size,
+  answered: ProofOnly<Size>,
+  edit rng: Rng,
+) {
+  proved require group < groups.size and have_grown(@ancestors, groups, answered)
+  proved require 0 <= @fresh <= answered
+  claim have_grown(@ancestors, groups, answered + 1)
+  claim @fresh >= old @fresh and @borrowed.size + @fresh <= old @borrowed.size + old @fresh + 1
+
+  for at, edit level in @ancestors {
+    invariant @ancestors.size == old @ancestors.size
+      and have_grown(@ancestors, groups, answered + 1)
+    invariant every later in at..@ancestors.size { @ancestors[later] == (old @ancestors)[later] }
+
     start = groups[level.group]
     opening_chance = start.settings.opening_chance(level.uses, level.clusters)
     weight = start.settings.weight(level.uses, level.clusters)
@@ -118,7 +149,14 @@ fn Run.answer_request(edit self, groups: [Tally], group: Size, edit rng: Rng) {
       continue
     }
 
+    // A group that started empty has no weight, so nothing is ever chosen from it.
+    prove if start.uses == 0 { start.settings.weight(start.uses, start.clusters) == 0.0 }
+    prove if start.uses == 0 {
+      not start.settings.weight(start.uses, start.clusters) / weight > 0.0
+    }
+
     if rng.chance(start.settings.weight(start.uses, start.clusters) / weight) {
+      prove start.uses > 0
       category = start.choose(edit rng)
       if not groups[group].has(category) { @borrowed.add(category) }
     }
@@ -127,4 +165,17 @@ fn Run.answer_request(edit self, groups: [Tally], group: Size, edit rng: Rng) {
   }
 
   @fresh += 1
+}
+
+// No run's outcome is negative, or more than this.
+pub spec fn Estimate.is_at_most(self, limit: Int) -> Bool {
+  every outcome in @sorted { 0 <= outcome <= limit }
+}
+
+// Each level is one of the groups, and has had no more than this many requests since the start.
+spec fn have_grown(levels: [Level], groups: [Tally], requests: Int) -> Bool {
+  every level in levels {
+    level.group < groups.size
+      and 0 <= level.clusters <= level.uses <= groups[level.group].uses + requests
+  }
 }

@@ -8,7 +8,7 @@ const exact_terms = 500
 // Each draw multiplies the mean of (concentration + discount * clusters) by
 // 1 + discount / (concentration + uses). The product is rearranged here so that it holds for a
 // discount of 0 too, and loses no digits near it.
-pub fn expected_openings(settings: Settings, uses: Int, clusters: Int, draws: Int) -> F64 {
+pub fn expected_openings(settings: Settings, uses: Size, clusters: Size, draws: Size) -> F64 {
   if draws == 0 { return 0.0 }
 
   // An empty group's first draw is certain to open a cluster.

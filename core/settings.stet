@@ -38,5 +38,7 @@ internal fn Settings.opening_chance(self, uses: Int, clusters: Int) -> F64 {
 // How strongly these clusters attract the next draw, which is their uses less one discount each.
 // It's written as a sum, so that it stays accurate when the discount is close to 1.
 internal fn Settings.weight(self, uses: Int, clusters: Int) -> F64 {
+  proved require 0 <= clusters <= uses
+
   F64(uses - clusters) + (1.0 - @discount) * F64(clusters)
 }
