@@ -7,6 +7,9 @@
   numbers.
 - **Fitted how?** The spec names no method. It's maximum likelihood with a weak prior, so that data
   with no repeats, or nothing but repeats, still gets usable settings.
+- **How exact must a seeded process be?** The spec doesn't say. With child groups, `observe` is quick
+  but leaves the chances skewed, by half in a bad case, and the caller has to resample or fit.
+  Making that unnecessary would take a slower `observe`, or a call that seeds in bulk.
 
 ## Rules that must always hold
 1. Every group's counts add up to its direct observations plus the requests that its children passed
@@ -14,7 +17,9 @@
 2. A category disappears exactly when its last use is withdrawn.
 3. A fresh category never takes the identifier of an earlier one.
 4. I can only withdraw what I put in that group, and a call that's refused changes nothing.
-5. Draws come with the Pitman-Yor probabilities, whatever was observed or withdrawn before.
+5. Draws come with the Pitman-Yor probabilities for the counts as they stand, whatever was observed
+   or withdrawn before. With child groups, the requests among those counts are a guess after seeding
+   or withdrawing, and resampling brings them to their right distribution for the observations.
 6. A forecast agrees with what drawing would really bring, and a fit finds the settings that made
    the data.
 
@@ -25,8 +30,8 @@
 - Labeling a category again replaces its label, and frees the old one. Another category's label is
   refused.
 - A withdrawal takes back a request only if that use was the last in its cluster, which is chosen at
-  random. So it undoes an observation in distribution, and the parents' counts may not be what they
-  were.
+  random. So the parents' counts may not be what they were before the observation. It undoes a draw
+  in distribution, if which draw to withdraw doesn't depend on how the draws came out.
 - A fit leaves a group's settings alone if it has fewer than two uses, unless it shares them with a
   group that has more.
 - Groups can't be removed or moved.

@@ -25,7 +25,7 @@ fn main() {
   }
 
   words.withdraw(macbeth, "dagger", edit rng)  // That was its last use, so it disappears.
-  words.fit(edit rng, :by_depth)
+  words.fit(edit rng, :by_depth)  // After seeding, either fit or resample 100 times.
 
   fresh = words.forecast(hamlet, 100, edit rng).fresh
   Console.print("100 more words bring {fresh.quantile(0.05)} to {fresh.quantile(0.95)} new ones")
@@ -49,11 +49,26 @@ demo/main.stet is a longer example.
 | `fit(rng, sharing, rounds)` | Fits each group's settings. Pass `:by_depth` to fit one set for each level, if the groups are small or many. |
 | `forecast(group, draws, rng, runs)` | Simulates how many categories would be `new_to_group`, and how many `fresh` to every group. Each has a `mean()` and a `quantile(fraction)`. |
 | `expected_new(draws)` | The exact mean number of fresh categories, for draws from the root. |
-| `resample(rng)` | Redraws which observations were requests, so that the order of seeding stops mattering. `fit` does this too. |
+| `resample(rng)` | Redraws which observations were requests, which brings a seeded process closer to the right chances. See Seeding. Each round of `fit` does this too. |
 | `counts(group, category)`, `totals(group)` | A group's `observations`, its `uses` (those plus its children's requests), and its own `requests`. |
 | `has`, `categories`, `category_count`, `all_groups`, `has_group`, `parent`, `settings`, `set_settings` | Read the rest of the process, or change a group's settings. |
 
 Use a group or a category only with the process that it came from, or a later copy. Nothing ties it to one, so in another process it means something else, and a group that isn't there is a panic.
+
+## Seeding
+An observation doesn't say whether it was a repeat or a request, so `observe` guesses from what came before it. Once there are child groups, those guesses skew the chances and the forecasts, even if the data is shuffled. So does data that has since been withdrawn.
+
+**After seeding child groups, call `resample` about 100 times, or `fit`,** whose 100 rounds each resample. Do the same after withdrawing much of the data, or changing the settings that it was seeded under. A root that's alone needs none of this, and nor does a process that only draws.
+
+This is how far one group's `novelty` was from that of the process that drew the data. There were three groups of 20,000 observations, and each figure is the mean of six runs.
+
+| Seeded | No resamples | 5 | 40 | 100 |
+|-|-:|-:|-:|-:|
+| Group by group | +24% | +15% | +3% | +1% |
+| Word by word, as from a table of counts | -48% | -22% | -5% | -3% |
+| Shuffled | +1% | -1% | 0% | +1% |
+
+Shuffling isn't a cure: it left the chance of a word that only other groups have 16% too high. Larger groups settle more slowly. With 200,000 observations each, seeded word by word, `novelty` was still about 7% low after 100 resamples, and 3% after 300. Nothing tells you when it has settled, so watch a chance that you care about until it stops drifting.
 
 ## Fits and forecasts
 A fit searches for the settings with the highest likelihood, under a weak prior that counts for about three draws. For a root alone that's deterministic. With child groups it's stochastic EM, so the answer varies a little with the seed, and nothing tests that it has settled: call it again and compare. A parent with a single child and no observations of its own is hard to tell apart from that child, so their fitted settings depend on where they started.

@@ -389,8 +389,9 @@ pub fn Process.forecast(
 }
 
 // Redraws which uses were repeats and which were requests, and keeps every observation. `observe`
-// has to guess that from what came before it, so call this a few times after seeding child groups,
-// to lose the effect of the data's order. It takes about as long as observing everything again.
+// has to guess that from what came before it, which skews the chances in whatever order the data
+// comes. So call this about 100 times after seeding child groups, and more if they have over 20,000
+// observations each. Each call takes about as long as observing everything again.
 pub fn Process.resample(edit self, edit rng: Rng) {
   claim never panics except [out_of_room]
   claim @keeps_observations(old self) and identical(@labels, old @labels)
