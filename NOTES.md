@@ -21,7 +21,7 @@
    or withdrawn before. With child groups, the requests among those counts are a guess after seeding
    or withdrawing, and resampling brings them to their right distribution for the observations.
 6. A forecast agrees with what drawing would really bring, and a fit finds the settings that made
-   the data.
+   the data, given enough data and enough rounds.
 
 ## Other rules
 - A label that's observed again after its category disappeared gets a fresh category.

@@ -73,6 +73,8 @@ Shuffling isn't a cure: it left the chance of a word that only other groups have
 ## Fits and forecasts
 A fit searches for the settings with the highest likelihood, under a weak prior that counts for about three draws. For a root alone that's deterministic. With child groups it's stochastic EM, so the answer varies a little with the seed, and nothing tests that it has settled: call it again and compare. A parent with a single child and no observations of its own is hard to tell apart from that child, so their fitted settings depend on where they started.
 
+Large groups take more rounds. A tree of three levels with 100 observations in each lowest group settled in 60 rounds, from settings that were far off on either side. With 3,000 in each, the concentrations were still out by a factor of two or more after 100 rounds, and not quite settled after 400.
+
 A forecast takes the settings as given, so its range leaves out any error in the fit.
 
 A draw, an observation or a withdrawal took under a microsecond in a tree of 111 groups with ten million observations, and a round of `fit` took 3 seconds. A forecast takes about 50 ns for each simulated request to the root, in each of its runs (1,000 by default).

@@ -1,6 +1,6 @@
 // Fits settings to data that known settings made.
 
-import pitmanyor { Process, Settings, root }
+import pitmanyor { Group, Process, Settings, root }
 import random { Rng }
 
 // Draws from a root's children, and seeds a process that starts with other settings with the
@@ -18,6 +18,31 @@ fn seeded(
     group = process.add_group(root, start)
     for _ in 0..draws {
       process.observe(group, truth.draw(source, edit rng).id, edit rng)
+    }
+  }
+
+  process
+}
+
+// The same for three levels. Each region has these towns, and only the towns draw.
+fn seeded_in_regions(
+  supply: Settings,
+  regions: [Settings],
+  towns: [Settings],
+  draws: Int,
+  start: Settings,
+  edit rng: Rng,
+) -> Process<Int> {
+  var truth = Process<Int>.new(supply), process = Process<Int>.new(start)
+  for region_settings in regions {
+    source_region = truth.add_group(root, region_settings)
+    region = process.add_group(root, start)
+    for town_settings in towns {
+      source = truth.add_group(source_region, town_settings)
+      town = process.add_group(region, start)
+      for _ in 0..draws {
+        process.observe(town, truth.draw(source, edit rng).id, edit rng)
+      }
     }
   }
 
@@ -58,6 +83,61 @@ test "groups that are fitted separately keep their differences" {
   process.fit(edit rng)
   for at, group in process.all_groups()[1..] {
     expect process.settings(group).discount.is_near(children[at].discount, 0.12)
+  }
+}
+
+// One set of data gives a discount to about 0.04, and a concentration to a tenth at the lowest
+// level and a half at the root. So the tests of three levels take the mean of several fits.
+const data_sets = 4
+
+fn mean_settings(fitted: [Process<Int>], group: Group) -> (F64, F64) {
+  var discount = 0.0, concentration = 0.0
+  for process in fitted {
+    discount += process.settings(group).discount / F64(fitted.size)
+    concentration += process.settings(group).concentration / F64(fitted.size)
+  }
+
+  (discount, concentration)
+}
+
+test "the settings of three levels are recovered, from either side" {
+  set_time_limit(120s)
+  start = each(Settings.new(0.0, 0.1), Settings.new(0.95, 1000.0))
+  regions = List.filled(10, Settings.new(0.5, 10.0))
+  towns = List.filled(10, Settings.new(0.3, 5.0))
+  var rng = random.new(1), fitted = List<Process<Int>>()
+  for _ in 0..data_sets {
+    var process = seeded_in_regions(Settings.new(0.7, 30.0), regions, towns, 100, start, edit rng)
+    process.fit(edit rng, :by_depth, rounds: 60)
+    fitted.push(process)
+  }
+
+  for group in fitted[0].all_groups() {
+    (discount, concentration) = mean_settings(fitted, group)
+    if group == root {
+      expect discount.is_near(0.7, 0.09) and concentration.is_near(30.0, 25.0)
+    } else if fitted[0].parent(group) == root {
+      expect discount.is_near(0.5, 0.09) and concentration.is_near(10.0, 4.0)
+    } else {
+      expect discount.is_near(0.3, 0.08) and concentration.is_near(5.0, 1.0)
+    }
+  }
+}
+
+test "regions with no observations of their own keep their differences, if fitted separately" {
+  set_time_limit(120s)
+  start = Settings.new(0.5, 1.0)
+  regions = [0.2, 0.8].map(discount => Settings.new(discount, 10.0))
+  towns = List.filled(8, Settings.new(0.6, 20.0))
+  var rng = random.new(1), fitted = List<Process<Int>>()
+  for _ in 0..data_sets {
+    var process = seeded_in_regions(Settings.new(0.7, 30.0), regions, towns, 500, start, edit rng)
+    process.fit(edit rng)
+    fitted.push(process)
+  }
+
+  for at, region in fitted[0].all_groups().filter(group => fitted[0].parent(group) == root) {
+    expect mean_settings(fitted, region).0.is_near(regions[at].discount, 0.15)
   }
 }
 
