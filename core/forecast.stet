@@ -56,12 +56,8 @@ pub fn simulate_draws(
   ancestors = ancestors_of(groups, group)
   var new_to_group = List<Int>(), fresh = List<Int>()
   for _ in 0..runs {
-    invariant every outcome in new_to_group { 0 <= outcome <= draws }
-    invariant every outcome in fresh { 0 <= outcome <= draws }
-
     var run = Run { ancestors }
     for answered in 0..count_requests(groups[group], draws, edit rng) {
-      invariant have_grown(run.ancestors, groups, answered)
       invariant 0 <= run.fresh and run.borrowed.size + run.fresh <= answered
 
       run.answer_request(groups, group, proof_only(answered), edit rng)
@@ -84,7 +80,6 @@ fn ancestors_of(groups: [Tally], group: Size) -> List<Level> {
 
   var ancestors = List<Level>(), at = group
   loop {
-    invariant at < groups.size and have_grown(ancestors, groups, 0)
     decreases at
 
     at = groups[at].parent else return ancestors

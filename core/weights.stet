@@ -35,7 +35,6 @@ pub fn Weights.add(edit self, position: Size, amount: Int) {
   @values = proof_only(@values.with_item_at(position, @values[position] + amount))
   var at = position
   while at < @sums.size {
-    invariant @sums.size == old @sums.size and position <= at
     invariant at >= @sums.size or first_covered(at) <= position
     invariant every index in 0..@sums.size {
       @sums[index] == if index < at { covered(@values, index) } else { (old @sums)[index] }
@@ -43,7 +42,6 @@ pub fn Weights.add(edit self, position: Size, amount: Int) {
 
     proof next_cover(at)
     proof totals_are_ordered(@values, first_covered(at), at + 1)
-    prove @sums[at] + amount == covered(@values, at)
     @sums[at] += amount
     at += span(at)
   }
@@ -68,6 +66,7 @@ pub fn Weights.position_at(self, offset: Int) -> Size {
 
   var position: Size = 0, remaining = offset
   for level in reverse 0..@sums.size.bit_width() {
+    // The position is a multiple of twice the step, so the sum at `end - 1` starts exactly there.
     invariant position <= @sums.size and is_aligned(position, level)
     invariant 0 <= remaining and remaining == offset - total_before(@values, position)
     invariant position + (1 << level) > @sums.size

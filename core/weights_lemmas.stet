@@ -17,6 +17,7 @@ proof fn next_cover(at: Size) {
   }
 }
 
+// The sums in between start after `at`, so they don't cover it.
 proof fn skipped_cover(at: Size, between: Size) {
   require at < 1 << 48, at < between < at + span(at)
   claim between + 1 - span(between) > at by bits
@@ -48,6 +49,7 @@ proof fn totals_after_add(values: [Int], position: Int, amount: Int) {
   }
 }
 
+// So no sum can overflow.
 proof fn totals_are_ordered(values: [Int], start: Int, end: Int) {
   require are_valid(values) and 0 <= start <= end <= values.size
   claim 0 <= total_before(values, start) <= total_before(values, end) <= Int.max_value()
