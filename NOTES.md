@@ -22,6 +22,12 @@
    or withdrawing, and resampling brings them to their right distribution for the observations.
 6. A forecast agrees with what drawing would really bring, and a fit finds the settings that made
    the data, given enough data and enough rounds.
+7. A category keeps its label until it disappears or I relabel it, so one word is never split into
+   two categories.
+8. A group's settings only change when I set them or fit them.
+9. The root makes exactly one request for each category.
+10. No call panics, unless I give it a group of another process or a fraction outside 0 to 1, or it
+    runs out of room.
 
 ## Other rules
 - A label that's observed again after its category disappeared gets a fresh category.

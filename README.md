@@ -80,17 +80,30 @@ A forecast takes the settings as given, so its range leaves out any error in the
 A draw, an observation or a withdrawal took under a microsecond in a tree of 111 groups with ten million observations, and a round of `fit` took 3 seconds. A forecast takes about 50 ns for each simulated request to the root, in each of its runs (1,000 by default).
 
 ## What's proved
-These hold after every call that returns. That no call panics is only tested.
-- For each category, a group's uses are its own observations plus the requests that its children passed up.
+These hold after every call that returns.
+- For each category, a group's uses are its own observations plus the requests that its children passed up. Its totals are the sums of its counts.
+- The root has made exactly one request for each category. Any other group has made at least one for each category that it uses, and no more than its uses.
 - A category exists exactly while some group has an observation of it. Once it's gone, no group counts it and no label finds it.
 - A fresh category never takes the identifier of an earlier one.
 - A draw, an observation or a withdrawal changes that group's observations of that category by one, and no others. Fitting and resampling change none.
 - A withdrawal is refused exactly when the group has no such observation of its own, and a refused call changes nothing in the process.
+- A category keeps its label until it disappears, or `set_label` gives it another. `find` and `label` agree with each other.
+- Only `set_settings` and `fit` change a group's settings, and `set_settings` changes no other group's, and no counts.
+- `categories` lists each category that the group uses once, with the most used first, and the oldest first among equals.
+- The whole-number weights that a draw chooses by are in step with the counts, and looking up an offset finds the weight that covers it. Turning those into chances is only tested.
+- Each run of a forecast has between 0 and `draws` new categories. That it has the right number is only tested.
 
-The proofs are checked with Int as the label's type.
+**Panics.** Drawing, observing, withdrawing, labeling, resampling and forecasting are proved not to panic. In the other calls, the package's own indexes and arithmetic are proved safe. That leaves these:
+- A group that isn't in the process, or a quantile's fraction outside 0 to 1. Those are checked on every call.
+- Running out of memory, or a count passing 2^56.
+- `fit` panics if its search has an empty range or ends on settings that aren't valid. That neither happens is only tested.
+
+Each proof is checked with Int or Text as the label's type.
 
 ## What's only tested
-- The chances. Draws, observations, withdrawals and resampling are compared with the exact distribution of a plain model, on a tree of three levels.
+- The chances. Draws, observations, withdrawals and resampling are compared with the exact distribution of a plain model, for five draws on a tree of three levels. Over 60,000 draws, how often categories come is compared with `probability` and `novelty`.
+- That 100 resamples bring a seeded process's chances to within 5% of the source's, on average. That's for two of a group's chances, in three groups of 20,000 observations that are seeded in four ways.
+- Which of the refusals a call gives. Generated runs of calls are compared with a plain list of observations, labels and settings.
 - Forecasts are compared with real draws, and `expected_new` with a step-by-step mean and with values worked out to 400 digits.
-- Fits are compared with a grid of other settings, and with the settings that made the data.
+- Fits are compared with a grid of other settings, and with the settings that made the data, in trees of one, two and three levels.
 - A million draws, and a chain of 10,000 groups, are run through the built package.
