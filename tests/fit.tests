@@ -168,3 +168,18 @@ test "data with no repeats forecasts more novelty, and nothing but repeats forec
   alike.fit(edit rng)
   expect distinct.expected_new(100) > 99.0 and alike.expected_new(100) < 0.1
 }
+
+// These are the demo's counts. Their exact likelihood peaks where the groups' discount is 0.66.
+test "a little data is fitted alike, whatever the seed" {
+  start = Settings.new(0.5, 1.0)
+  var rng = random.new(each(1..=4)), process = Process<Int>.new(start)
+  for counts in [[31, 14, 9, 4, 2, 2, 1, 1, 1, 0, 0], [28, 0, 7, 3, 1, 2, 1, 1, 0, 12, 1]] {
+    group = process.add_group(root, start)
+    for word, times in counts {
+      for _ in 0..times { process.observe(group, word, edit rng) }
+    }
+  }
+
+  process.fit(edit rng, :by_depth)
+  expect process.settings(process.all_groups()[1]).discount.is_near(0.66, 0.1)
+}
