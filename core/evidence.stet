@@ -18,12 +18,14 @@ const search_steps = 34
 // All that the likelihood depends on. Each map says how many times each number occurs. The
 // clusters are counted in floats, since nothing bounds their total over many groups.
 pub type Evidence {
+  samples: Positive,
   group_uses: Map<Size, Int> = Map(),
   group_clusters: Map<Size, Int> = Map(),
   cluster_sizes: Map<Positive, F64> = Map(),
 }
 
-pub fn Evidence.new() -> Evidence { Evidence {} }
+// Each group is to be added this many times, with its clusters resampled in between.
+pub fn Evidence.new(samples: Positive) -> Evidence { Evidence { samples } }
 
 pub fn Evidence.add(edit self, group: Tally) {
   // A first draw is the same under any settings.
@@ -56,13 +58,14 @@ fn Evidence.best_strength(self, discount: F64) -> F64 {
 }
 
 // The two scores add up to the logarithm of the likelihood times the prior. This one has the terms
-// that don't depend on the strength, so that the inner search can leave them out.
+// that don't depend on the strength, so that the inner search can leave them out. Each sample
+// counts the data again, so it counts the prior again too.
 //
 // The prior is p (1 - p) (1 - discount), where p is the chance that a group's second draw opens a
 // cluster. It counts for about as much as three draws. Without it, data with no repeats, or nothing
 // but repeats, would be explained best by settings that aren't valid.
 fn Evidence.size_score(self, discount: F64) -> F64 {
-  var score = 2.0 * (-discount).log1p()
+  var score = F64(@samples) * 2.0 * (-discount).log1p()
   for size, times in @cluster_sizes { score += times * ln_rising(1.0 - discount, 1.0, size - 1) }
 
   score
@@ -70,7 +73,7 @@ fn Evidence.size_score(self, discount: F64) -> F64 {
 
 fn Evidence.strength_score(self, discount: F64, strength: F64) -> F64 {
   second_draw = strength + (1.0 - discount)
-  var score = strength.ln() - 2.0 * second_draw.ln()
+  var score = F64(@samples) * (strength.ln() - 2.0 * second_draw.ln())
   for clusters, times in @group_clusters {
     score += F64(times) * ln_rising(strength, discount, clusters - 1)
   }

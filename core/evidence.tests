@@ -5,15 +5,15 @@ type ClusterSize = Int where 1 <= it <= 40
 type Sizes = List<ClusterSize> where it.size <= 12
 type Sample = List<Sizes> where it.size <= 4
 
-fn evidence_of(sample: [Sizes]) -> Evidence {
-  var rng = random.new(1), evidence = Evidence.new()
+fn evidence_of(sample: [Sizes], times: Positive = 1) -> Evidence {
+  var rng = random.new(1), evidence = Evidence.new(times)
   for sizes in sample {
     var group = Tally.new(none, Settings.new(0.5, 1.0))
     for id, size in sizes {
       for _ in 0..size { _ = group.add(Category { id }, :observation, true, edit rng) }
     }
 
-    evidence.add(group)
+    for _ in 0..times { evidence.add(group) }
   }
 
   evidence
@@ -68,6 +68,14 @@ test "no other settings explain the clusters better" (sample: Sample) { expect_b
 test "of two peaks in the likelihood, the higher is found" {
   // They're at discounts of 0 and about 0.53.
   expect_best([[3], [2, 1, 1, 1, 2, 2, 2, 1, 2, 1, 2, 1]])
+}
+
+test "sampling the same clusters again doesn't make them count for more against the prior" {
+  sample: Sample = [[6, 1, 1, 1], [2, 1]]
+  once = evidence_of(sample).best_settings() else panic("there is evidence")
+  often = evidence_of(sample, 50).best_settings() else panic("there is evidence")
+  expect often.discount.is_near(once.discount, 1e-5)
+  expect often.concentration.is_near(once.concentration, 1e-5)
 }
 
 test "there are best settings for no repeats, and for nothing but repeats" {

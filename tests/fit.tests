@@ -132,7 +132,7 @@ test "regions with no observations of their own keep their differences, if fitte
   var rng = random.new(1), fitted = List<Process<Int>>()
   for _ in 0..data_sets {
     var process = seeded_in_regions(Settings.new(0.7, 30.0), regions, towns, 500, start, edit rng)
-    process.fit(edit rng)
+    process.fit(edit rng, rounds: 30)
     fitted.push(process)
   }
 
