@@ -76,6 +76,12 @@ pub type Process<Label: Key + Owned + Copy> {
   }
   // An identifier that's been used stays used.
   claim every method { @next_id >= old @next_id }
+  // So a category that has disappeared never comes back.
+  claim every method {
+    every category: Category {
+      if @has(category) and (old self).has_issued(category) { (old self).has(category) }
+    }
+  }
   // Only `set_label` takes a label from a category that's still there. A lost label would split one
   // word into two categories.
   claim every method except [set_label] {
@@ -87,6 +93,11 @@ pub type Process<Label: Key + Owned + Copy> {
   }
   // No other call changes a group's settings.
   claim every method except [set_settings, fit] { hierarchy.same_settings(@groups, old @groups) }
+  // Only `add_group` changes the tree of groups.
+  claim every method except [add_group] {
+    @groups.size == old @groups.size
+      and every index, group in @groups { group.parent == (old @groups)[index].parent }
+  }
 
 // Starts a process with no categories, and just the root group, which has these settings.
 pub fn Process.new(root_settings: Settings) -> Process<Label> {
@@ -100,6 +111,7 @@ pub fn Process.new(root_settings: Settings) -> Process<Label> {
 pub fn Process.add_group(edit self, parent: Group, group_settings: Settings) -> Group {
   require @has_group(parent)
   claim @has_group(result) and not (old self).has_group(result) and @parent(result) == parent
+  claim @groups.size == old @groups.size + 1
   claim every category: Category { @counts(result, category).uses == 0 }
   claim identical(@settings(result), group_settings)
   claim @keeps_observations(old self) and identical(@labels, old @labels)
