@@ -71,20 +71,28 @@ This is how far one group's `novelty` was from that of the process that drew the
 Shuffling isn't a cure: it left the chance of a word that only other groups have 16% too high. Larger groups settle more slowly. With 200,000 observations each, seeded word by word, `novelty` was still about 7% low after 100 resamples, and 3% after 300. Nothing tells you when it has settled, so watch a chance that you care about until it stops drifting.
 
 ## Fits and forecasts
-A fit searches for the settings with the highest likelihood, under a weak prior that counts for about three draws. For a root alone that's deterministic. With child groups it's stochastic EM, so the answer varies a little with the seed, and nothing tests that it has settled: call it again and compare. A parent with a single child and no observations of its own is hard to tell apart from that child, so their fitted settings depend on where they started.
+A fit searches for the settings with the highest likelihood, under a weak prior that counts for about three draws. For a root alone that's deterministic. With child groups it's Monte Carlo EM, which climbs to a peak near where it starts, and nothing tests that it has settled. It also varies with the seed: for the same three groups of 1,000 observations, sixteen fits forecast from 84 to 118 fresh categories. A parent with a single child and no observations of its own is hard to tell apart from that child, so their fitted settings depend on where they started.
 
 Large groups take more rounds. A tree of three levels with 100 observations in each lowest group settled in 60 rounds, from settings that were far off on either side. With 3,000 in each, the concentrations were still out by a factor of two or more after 100 rounds, and not quite settled after 400.
 
-A forecast takes the settings as given, so its range leaves out any error in the fit.
+**After a fit, a forecast's range is too narrow.** It takes the settings as given, and leaves out any error in them. This is how often the range from 0.05 to 0.95 held the outcome, which would be 90% with the true settings. There were three groups that were made with the same settings, and each forecast `new_to_group` for ten times its observations. Each figure is from 100 sets of data.
 
-A draw, an observation or a withdrawal took under a microsecond in a tree of 111 groups with ten million observations, and a round of `fit` took 3 seconds. A forecast takes about 50 ns for each simulated request to the root, in each of its runs (1,000 by default).
+| Observations in each group | 25 | 100 | 1,000 |
+|-|-:|-:|-:|
+| Fitted separately | 37% | 46% | 56% |
+| Fitted `:by_depth` | 48% | 63% | 71% |
+
+The means ran low too, typically by 38% for the smallest groups fitted separately, and by 7% for the largest by depth.
+
+A draw, an observation or a withdrawal took under a microsecond in a tree of 111 groups with ten million observations, and a round of `fit` took 3 seconds. With less than about 10,000 observations for each set of settings, a round resamples several times, and a whole fit takes up to half a second for each set. A forecast takes about 50 ns for each simulated request to the root, in each of its runs (1,000 by default).
 
 ## What's proved
 These hold after every call that returns.
 - For each category, a group's uses are its own observations plus the requests that its children passed up. Its totals are the sums of its counts.
 - The root has made exactly one request for each category. Any other group has made at least one for each category that it uses, and no more than its uses.
 - A category exists exactly while some group has an observation of it. Once it's gone, no group counts it and no label finds it.
-- A fresh category never takes the identifier of an earlier one.
+- A fresh category never takes the identifier of an earlier one, and one that has disappeared never comes back.
+- Only `add_group` changes the tree, and it adds just one group.
 - A draw, an observation or a withdrawal changes that group's observations of that category by one, and no others. Fitting and resampling change none.
 - A withdrawal is refused exactly when the group has no such observation of its own, and a refused call changes nothing in the process.
 - A category keeps its label until it disappears, or `set_label` gives it another. `find` and `label` agree with each other.
@@ -94,7 +102,7 @@ These hold after every call that returns.
 - Each run of a forecast has between 0 and `draws` new categories. That it has the right number is only tested.
 
 **Panics.** Drawing, observing, withdrawing, labeling, resampling and forecasting are proved not to panic. In the other calls, the package's own indexes and arithmetic are proved safe. That leaves these:
-- A group that isn't in the process, or a quantile's fraction outside 0 to 1. Those are checked on every call.
+- A group that isn't in the process, a quantile's fraction outside 0 to 1, `draws` outside 0 to 2^56, or `runs` or `rounds` below 1. Those are checked on every call.
 - Running out of memory, or a count passing 2^56.
 - `fit` panics if its search has an empty range or ends on settings that aren't valid. That neither happens is only tested.
 
@@ -105,5 +113,5 @@ Each proof is checked with Int or Text as the label's type.
 - That 100 resamples bring a seeded process's chances to within 5% of the source's, on average. That's for two of a group's chances, in three groups of 20,000 observations that are seeded in four ways.
 - Which of the refusals a call gives. Generated runs of calls are compared with a plain list of observations, labels and settings.
 - Forecasts are compared with real draws, and `expected_new` with a step-by-step mean and with values worked out to 400 digits.
-- Fits are compared with a grid of other settings, and with the settings that made the data, in trees of one, two and three levels.
+- Fits are compared with a grid of other settings, and with the settings that made the data, in trees of one, two and three levels. For two small groups, they're compared with the nearest peak of the exact likelihood.
 - A million draws, and a chain of 10,000 groups, are run through the built package.

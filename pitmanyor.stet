@@ -385,6 +385,7 @@ pub fn Process.expected_new(self, draws: Size) -> F64 {
 }
 
 // Simulates what this many more draws from one group would bring, with its settings as they are.
+// So if they were fitted, the real outcome is less certain than the runs' spread suggests.
 // The time for each run depends on the requests that the group would make, and not on the draws.
 pub fn Process.forecast(
   self,
@@ -412,9 +413,10 @@ pub fn Process.resample(edit self, edit rng: Rng) {
   proof hierarchy.same_observations_same_categories(@groups, old @groups, none)
 }
 
-// Gives every group the settings that best explain the observations. Settings that the data says
-// nothing about, as in a group with fewer than two uses, stay as they are. Each round includes a
-// `resample`, and a later call carries on from where this one ended.
+// Gives every group the settings that best explain the observations, as nearly as sampling can.
+// Settings that the data says nothing about, as with fewer than two observations in or below their
+// groups, stay as they are. Each round includes at least one `resample`, and a later call carries
+// on from where this one ended.
 pub fn Process.fit(edit self, edit rng: Rng, sharing: Sharing = :separate, rounds: Rounds = 100) {
   claim @keeps_observations(old self) and identical(@labels, old @labels)
 
