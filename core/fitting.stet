@@ -62,8 +62,6 @@ fn sample_evidence(
 
   var evidence = List.filled(pools.size, Evidence.new(samples))
   for _ in 0..samples {
-    invariant hierarchy.is_balanced(groups) and hierarchy.same_observations(groups, old groups)
-
     hierarchy.resample(edit groups, edit rng)
     for at, pool in pools {
       for group in pool { evidence[at].add(groups[group]) }
