@@ -27,7 +27,7 @@ pub fn fit(edit groups: [Tally], sharing: Sharing, rounds: Rounds, edit rng: Rng
   claim hierarchy.is_balanced(groups) and hierarchy.same_observations(groups, old groups)
 
   pools = pools_of(groups, sharing)
-  enough = samples_needed(groups, pools.size)
+  enough = samples_needed(groups, pools)
 
   // A root that's alone has nothing to resample, so further rounds would give the same answer.
   for round in 0..if groups.size == 1 { 1 } else { rounds } {
@@ -39,10 +39,19 @@ pub fn fit(edit groups: [Tally], sharing: Sharing, rounds: Rounds, edit rng: Rng
   }
 }
 
-fn samples_needed(groups: [Tally], pools: Size) -> Positive {
-  var uses = 0.0
-  for group in groups { uses += F64(group.uses) }
-  (sampled_uses * F64(pools) / uses).ceil().to_int_clamped(1, Int.max_value())
+// Pools with nothing to fit don't call for samples, though their groups add to the cost of each.
+fn samples_needed(groups: [Tally], pools: [List<Size>]) -> Positive {
+  proved require every pool in pools {
+    every group in pool { group < groups.size }
+  }
+
+  var wanted = 0.0, uses = 0.0
+  for pool in pools {
+    if pool.any(group => groups[group].uses >= 2) { wanted += sampled_uses }
+  }
+
+  for group in groups { uses += F64(max(group.uses, 1)) }
+  (wanted / uses).ceil().to_int_clamped(1, Int.max_value())
 }
 
 // Resamples the clusters this many times, and returns what they said about each pool's settings.
