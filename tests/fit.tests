@@ -183,3 +183,15 @@ test "a little data is fitted alike, whatever the seed" {
   process.fit(edit rng, :by_depth)
   expect process.settings(process.all_groups()[1]).discount.is_near(0.66, 0.1)
 }
+
+test "large groups are fitted well from a concentration that's far too high" {
+  set_time_limit(120s)
+  var rng = random.new(1)
+  children = List.filled(5, Settings.new(0.5, 5.0))
+  start = Settings.new(0.0, 100_000.0)
+  var process = seeded(Settings.new(0.5, 10.0), children, 20_000, start, edit rng)
+
+  process.fit(edit rng, :by_depth)
+  fitted = process.settings(process.all_groups()[1])
+  expect fitted.discount.is_near(0.5, 0.08) and fitted.concentration.is_near(5.0, 3.0)
+}
