@@ -1,0 +1,34 @@
+// A user's first guess mustn't decide what a fit finds.
+
+import pitmanyor { Process, Settings, Sharing, root }
+import random { Rng }
+
+// The discount is anywhere, and often close to 1. The concentration is up to 10^12.
+fn wild_guess(edit rng: Rng) -> Settings {
+  discount = if rng.chance(0.3) { 0.999 } else { rng.float() }
+  Settings.new(discount, F64(10).pow(-3.0 + 15.0 * rng.float()) - discount)
+}
+
+test "from any guesses, a fit finds the growth that made the data" {
+  set_time_limit(120s)
+  seed = each(1..=8)
+  sharing = Sharing.all[seed % 2]
+  var rng = random.new(seed)
+  made_by = List.filled_by(2, _ => Settings.new(0.3 + 0.3 * rng.float(), 5.0 + 20.0 * rng.float()))
+  var source = Process<Int>.new(made_by[0]), process = Process<Int>.new(wild_guess(edit rng))
+  for _ in 0..4 {
+    origin = source.add_group(root, made_by[1])
+    group = process.add_group(root, wild_guess(edit rng))
+    for _ in 0..8000 {
+      process.observe(group, source.draw(origin, edit rng).id, edit rng)
+    }
+  }
+
+  process.fit(edit rng, sharing)
+
+  // A discount and a concentration can make up for each other, so they're judged by their effect.
+  for group in process.all_groups()[1..] {
+    expect 0.6 < process.novelty(group) / source.novelty(group) < 1.6
+    expect 0.5 < F64(process.totals(group).requests) / F64(source.totals(group).requests) < 2.0
+  }
+}
