@@ -6,6 +6,7 @@
 
 import random { Rng }
 import ./settings { Settings }
+import ./splits
 
 pub type Positive = Int where it >= 1
 
@@ -57,6 +58,46 @@ pub fn Clusters.leave(edit self, edit rng: Rng) -> Bool {
   if size > 1 { add_cluster(edit @bins, size - 1) } else { @number -= 1 }
   @uses -= 1
   size == 1
+}
+
+// Proposes to split a piece off a cluster, and accepts by the Metropolis-Hastings rule. `pull` is
+// how strongly a new cluster attracts a use, on the scale of `Settings.weight`.
+pub fn Clusters.try_split(edit self, discount: F64, pull: F64, edit rng: Rng) -> Bool {
+  require @uses > 0
+  claim @uses == old @uses and @number == old @number + Int(result)
+
+  at = bin_at(@bins, F64(rng.below(@uses)), bin => F64(bin.size * bin.number))
+  whole = @bins[at].size
+  if whole == 1 { return false }
+  piece = splits.propose_piece(whole, discount, edit rng)
+  if not rng.chance(pull * splits.odds(whole, piece, @uses, @number, discount)) { return false }
+  _ = remove_cluster(edit @bins, at)
+  add_cluster(edit @bins, whole - piece)
+  add_cluster(edit @bins, piece)
+  @number += 1
+  true
+}
+
+// The reverse of `try_split`. With a pull of 0, it always merges.
+pub fn Clusters.try_merge(edit self, discount: F64, pull: F64, edit rng: Rng) -> Bool {
+  require @number >= 2
+  claim @uses == old @uses and @number == old @number - Int(result)
+
+  first = bin_at(@bins, F64(rng.below(@number)), bin => F64(bin.number))
+  piece = remove_cluster(edit @bins, first)
+  second = bin_at(@bins, rng.float() * F64(@uses - piece), bin => F64(bin.size * bin.number))
+  rest = remove_cluster(edit @bins, second)
+  if pull > 0.0
+      and rng.float() * pull * splits.odds(rest + piece, piece, @uses, @number - 1, discount)
+        >= 1.0 {
+    add_cluster(edit @bins, rest)
+    add_cluster(edit @bins, piece)
+    return false
+  }
+
+  add_cluster(edit @bins, rest + piece)
+  @number -= 1
+  true
 }
 
 // Lays the bins' weights end to end, and returns the position of the bin that covers this offset.

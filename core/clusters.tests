@@ -47,3 +47,38 @@ test "a cluster is left in proportion to its size" {
   expect_frequency(outcomes[[1, 1, 1, 5]], trials, 2.0 / 9.0)
   expect_frequency(outcomes[[1, 1, 2, 4]], trials, 5.0 / 9.0)
 }
+
+test "splits and merges give each number of clusters its exact chance" {
+  discount = each(0.0, 0.4, 0.9)
+  (uses, pull, runs) = (60, 3.0, 2000)
+
+  // The weight of all the ways to have each number of clusters, as the uses are added in turn.
+  var weights: List<F64> = [1.0], total = 0.0
+  for before in 0..uses {
+    weights = List.filled_by(before + 2, number => {
+      opened = (weights.get(number - 1) else 0.0) * pull
+      opened + (weights.get(number) else 0.0) * (F64(before) - discount * F64(number))
+    })
+  }
+
+  for weight in weights { total += weight }
+
+  var rng = random.new(3), clusters = of_sizes([uses]), seen = List<Int>()
+  for _ in 0..runs {
+    for _ in 0..300 {
+      _ = if rng.chance(0.5) {
+        clusters.try_split(discount, pull, edit rng)
+      } else {
+        clusters.number >= 2 and clusters.try_merge(discount, pull, edit rng)
+      }
+    }
+
+    seen.push(clusters.number)
+  }
+
+  var so_far = 0.0
+  for most, weight in weights {
+    so_far += weight
+    expect_frequency(seen.count(number => number <= most), runs, so_far / total)
+  }
+}

@@ -1,7 +1,7 @@
 // Passes requests up a tree of groups, and takes them back. The tree is a list that starts with the
 // root, in which each group comes after its parent.
 
-part hierarchy_lemmas
+part hierarchy_lemmas, reclustering
 
 import random { Rng }
 import ./settings { Settings }

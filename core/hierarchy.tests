@@ -1,4 +1,5 @@
 import random
+import ../tests/model { ModelGroup }
 import ./frequencies { expect_frequency }
 
 const ant = Category { id: 0 }
@@ -46,4 +47,50 @@ test "a group that only has requests is resampled too" {
   // The second request joins the first by a chance of 1/4, or goes on to join it at the root by a
   // chance of 3/4 * 1/4.
   expect_frequency(times_joined, 20_000, 4.0 / 7.0)
+}
+
+test "reclustering gives the requests their exact chances, given what was observed" {
+  drawn: List<Int> = each([0, 0, 0, 0, 0], [0, 0, 1, 0, 1])
+  schedule = [2, 2, 3, 2, 1]
+  modeled = [
+    ModelGroup { parent: none, discount: 0.3, concentration: 1.0 },
+    ModelGroup { parent: 0, discount: 0.6, concentration: -0.1 },
+    ModelGroup { parent: 1, discount: 0.5, concentration: 0.5 },
+    ModelGroup { parent: 1, discount: 0.0, concentration: 2.0 },
+  ]
+
+  var chances = Map<List<Int>, F64>(), total = 0.0
+  for world in model.worlds_after(modeled, schedule).filter(world => world.drawn == drawn) {
+    requests = List.filled_by(4, group => world.clusters.count(each => each.group == group))
+    chances.get_or_insert(requests, 0.0) += world.chance
+    total += world.chance
+  }
+
+  var rng = random.new(1), groups = family(), seen = Map<List<Int>, Int>()
+  for at, group in modeled {
+    groups[at].settings = Settings.new(group.discount, group.concentration)
+  }
+
+  for at, id in drawn {
+    add_use(edit groups, schedule[at], Category { id }, :observation, 0, edit rng)
+  }
+
+  for _ in 0..10_000 {
+    for _ in 0..30 { recluster(edit groups, edit rng) }
+    seen.increment(groups.map(group => group.clusters))
+  }
+
+  for requests, chance in chances {
+    expect_frequency(seen.get(requests) else 0, 10_000, chance / total)
+  }
+}
+
+test "merging everything leaves one request for each category, at every level" {
+  var rng = random.new(1), groups = family()
+  for n in 0..50 {
+    add_use(edit groups, 2 + n % 2, ant, :observation, 0, edit rng)
+  }
+
+  for group in reverse 1..4 { merge_all(edit groups, group, edit rng) }
+  expect uses(groups) == [1, 2, 25, 25]
 }

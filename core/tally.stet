@@ -165,6 +165,45 @@ pub fn Tally.remove(edit self, category: Category, source: Source, edit rng: Rng
   has_closed
 }
 
+// Tries to split one of a category's clusters in two, and returns true if it did. `supply` is the
+// chance that the parent would answer a request with that category.
+pub fn Tally.try_split(edit self, category: Category, supply: F64, edit rng: Rng) -> Bool {
+  proved require @parent is not none
+  claim @is_changed_by(old self, category, 0, 0, Int(result))
+
+  position = @entries.position(category) else return false
+  pull = (@settings.concentration + @settings.discount * F64(@clusters)) * supply
+  edit entry = @entries.value_at(position)
+  has_split = entry.clusters.try_split(@settings.discount, pull, edit rng)
+  if has_split {
+    @joined.add(position, -1)
+    @opened.add(position, 1)
+    @clusters += 1
+  }
+
+  proof totals_are_ordered(@entries.values())
+  has_split
+}
+
+// The same for merging two of its clusters. With a supply of 0, it always does.
+pub fn Tally.try_merge(edit self, category: Category, supply: F64, edit rng: Rng) -> Bool {
+  proved require @clusters_of(category) >= 2
+  claim @is_changed_by(old self, category, 0, 0, -Int(result))
+
+  position = @entries.position(category) else panic("a category that has clusters is in use")
+  pull = (@settings.concentration + @settings.discount * F64(@clusters - 1)) * supply
+  edit entry = @entries.value_at(position)
+  has_merged = entry.clusters.try_merge(@settings.discount, pull, edit rng)
+  if has_merged {
+    @opened.add(position, -1)
+    @joined.add(position, 1)
+    @clusters -= 1
+  }
+
+  proof totals_are_ordered(@entries.values())
+  has_merged
+}
+
 // At a use every nanosecond, it would take two years to get here.
 pub fn out_of_room() -> never { panic("a count has passed 2^56") }
 
