@@ -415,8 +415,8 @@ pub fn Process.resample(edit self, edit rng: Rng) {
 
 // Gives every group the settings that best explain the observations, as nearly as sampling can.
 // Settings that the data says nothing about, as with fewer than two observations in or below their
-// groups, stay as they are. Each round includes at least one `resample`, and a later call carries
-// on from where this one ended.
+// groups, stay as they are. The others are only a first guess, which is dropped if it's far off.
+// A fit also redraws the requests, as `resample` does.
 pub fn Process.fit(edit self, edit rng: Rng, sharing: Sharing = :separate, rounds: Rounds = 100) {
   claim @keeps_observations(old self) and identical(@labels, old @labels)
 

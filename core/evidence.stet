@@ -47,6 +47,12 @@ pub fn Evidence.best_settings(self) -> Settings? {
   }
 }
 
+// The logarithm of the likelihood times the prior.
+pub fn Evidence.score(self, settings: Settings) -> F64 {
+  strength = settings.concentration + settings.discount
+  @size_score(settings.discount) + @strength_score(settings.discount, strength)
+}
+
 fn Evidence.best_strength(self, discount: F64) -> F64 {
   var draws = 2.0
   for uses, times in @group_uses { draws += F64(uses) * F64(times) }

@@ -7,6 +7,9 @@ pub type Settings { pub readonly discount: F64, pub readonly concentration: F64 
 
 pub Settings is Equal
 
+// Middling settings, for a fit to start from when it has no better guess.
+internal const neutral: Settings = Settings { discount: 0.5, concentration: 1.0 }
+
 pub type InvalidSettings = discount | concentration
 
 pub InvalidSettings is Shown {

@@ -1,0 +1,40 @@
+// Decides where a fit starts. From a guess that's far off, the settings and the clusters hold each
+// other in place, and can take thousands of rounds to get away. So such a guess is dropped, along
+// with the clusters that were seeded under it.
+
+part of fitting
+
+// How far a guess's score may be below the best, for it to be kept. The settings that really made
+// the clusters fall this far short about once in e^10 times.
+const tolerated_shortfall = 10.0
+
+// One bad guess distorts the clusters of the groups around it, so all these pools restart together.
+fn drop_bad_guesses(edit groups: [Tally], pools: [List<Size>], edit rng: Rng) {
+  proved require hierarchy.is_balanced(groups) and are_among(pools, groups.size)
+  claim hierarchy.is_balanced(groups) and hierarchy.same_observations(groups, old groups)
+
+  if pools.all(pool => explains_clusters(groups, pool)) { return }
+
+  // A fit is much quicker to add the clusters that it lacks than to lose those that it doesn't
+  // need.
+  for pool in reverse pools {
+    invariant hierarchy.is_balanced(groups) and hierarchy.same_observations(groups, old groups)
+
+    set_pool(edit groups, pool, neutral)
+    for group in pool {
+      invariant hierarchy.is_balanced(groups) and hierarchy.same_observations(groups, old groups)
+
+      hierarchy.merge_all(edit groups, group, edit rng)
+    }
+  }
+}
+
+// Whether each group's settings explain the pool's clusters nearly as well as any others would.
+fn explains_clusters(groups: [Tally], pool: [Size]) -> Bool {
+  proved require every group in pool { group < groups.size }
+
+  evidence = evidence_of(groups, pool)
+  best = evidence.best_settings() else return false
+  enough = evidence.score(best) - tolerated_shortfall
+  pool.all(group => evidence.score(groups[group].settings) >= enough)
+}
