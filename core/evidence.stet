@@ -1,5 +1,6 @@
-// Finds the settings that best explain some groups' clusters.
+// Finds the settings that best explain some groups' clusters, and draws others that could.
 
+import random { Rng }
 import ./clusters { Positive }
 import ./settings { Settings }
 import ./tally { Tally }
@@ -14,6 +15,12 @@ const lowest_strength = 1e-15
 
 // Each step narrows the range by the golden ratio, so this many leave a ten-millionth of it.
 const search_steps = 34
+
+// A redraw looks this far for a logarithm of the strength. Any width is valid.
+const ln_strength_window = 6.0
+
+// Each miss about halves a redraw's range, so after this many there's only its start left.
+const most_misses = 100
 
 // All that the likelihood depends on. Each map says how many times each number occurs. The
 // clusters are counted in floats, since nothing bounds their total over many groups.
@@ -51,6 +58,23 @@ pub fn Evidence.best_settings(self) -> Settings? {
 pub fn Evidence.score(self, settings: Settings) -> F64 {
   strength = settings.concentration + settings.discount
   @size_score(settings.discount) + @strength_score(settings.discount, strength)
+}
+
+// Takes a random step from these settings. Over many steps, any settings come up in proportion to
+// their likelihood times the prior, as a density of the discount and the strength's logarithm.
+pub fn Evidence.redraw(self, current: Settings, edit rng: Rng) -> Settings {
+  strength = current.concentration + current.discount
+  discount = slice_step(current.discount, 0.0, 1.0, edit rng, trial => {
+    @size_score(trial) + @strength_score(trial, strength)
+  })
+
+  from = strength.ln() - ln_strength_window * rng.float()
+  ln_strength = slice_step(strength.ln(), from, from + ln_strength_window, edit rng, trial => {
+    @strength_score(discount, trial.exp())
+  })
+
+  // A step is refused if its strength is so low that it rounds away.
+  Settings.new(discount, ln_strength.exp() - discount) catch _ { current }
 }
 
 fn Evidence.best_strength(self, discount: F64) -> F64 {
@@ -100,6 +124,19 @@ fn ln_rising(start: F64, step: F64, factors: Int) -> F64 {
 }
 
 fn stirling_tail(x: F64) -> F64 { (1.0 - 1.0 / (30.0 * x * x)) / (12.0 * x) }
+
+// One step of slice sampling, in a range around `start`. The height is the density's logarithm.
+fn slice_step(start: F64, from: F64, to: F64, edit rng: Rng, height: fn(F64) -> F64) -> F64 {
+  level = height(start) + (-rng.float()).log1p()
+  var low = from, high = to
+  for _ in 0..most_misses {
+    trial = low + (high - low) * rng.float()
+    if height(trial) >= level { return trial }
+    if trial < start { low = trial } else { high = trial }
+  }
+
+  start
+}
 
 // Finds where a function is highest, by scanning the range and climbing each peak that shows. There
 // can be several, when groups that differ share their settings. It never tries `to` itself.

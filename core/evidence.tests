@@ -1,4 +1,5 @@
 import random
+import ./frequencies { expect_frequency }
 import ./tally { Category }
 
 type ClusterSize = Int where 1 <= it <= 40
@@ -81,6 +82,37 @@ test "sampling the same clusters again doesn't make them count for more against 
 test "there are best settings for no repeats, and for nothing but repeats" {
   expect_best([List<ClusterSize>.filled(each(2, 12), 1)])
   expect_best([[each(2, 40)]])
+}
+
+test "redrawn settings come up in proportion to their likelihood times the prior" {
+  sample: Sample = each([], [[6, 1, 1, 1], [2, 1]], [[30, 9, 4, 2, 2, 1, 1, 1, 1, 1, 1]])
+  evidence = evidence_of(sample)
+  var rng = random.new(1), current = Settings.new(0.5, 1.0), drawn = List<Settings>()
+  for _ in 0..4000 {
+    for _ in 0..5 { current = evidence.redraw(current, edit rng) }
+    drawn.push(current)
+  }
+
+  // This adds up the density over a grid, for the regions on either side of a few lines.
+  var masses = Map<(Bool, Bool, Bool), F64>(), total = 0.0
+  for hundredths in 0..100 {
+    for tenths in -150..150 {
+      discount = (F64(hundredths) + 0.5) / 100.0
+      point = Settings.new(discount, ((F64(tenths) + 0.5) / 10.0).exp() - discount)
+      mass = plain_score(sample, discount, point.concentration).exp()
+      masses.get_or_insert(region_of(point), 0.0) += mass
+      total += mass
+    }
+  }
+
+  for region, mass in masses {
+    expect_frequency(drawn.count(point => region_of(point) == region), drawn.size, mass / total)
+  }
+}
+
+fn region_of(point: Settings) -> (Bool, Bool, Bool) {
+  ln_strength = (point.concentration + point.discount).ln()
+  (point.discount < 0.3, ln_strength < 0.0, ln_strength < 1.0)
 }
 
 test "a rising product agrees with its factors" {
