@@ -17,6 +17,7 @@ import ./core/forecast
 import ./core/growth
 import ./core/hierarchy
 import ./core/labels { Labels }
+import ./core/plausible { Spreads }
 import ./core/settings
 import ./core/tally { Tally, out_of_room }
 
@@ -28,6 +29,7 @@ pub type Estimate = forecast.Estimate
 pub type Runs = forecast.Runs
 pub type Sharing = fitting.Sharing
 pub type Rounds = fitting.Rounds
+pub type Progress = fitting.Progress
 
 // A group of one process. Use it only with that process, or with a later copy of it.
 pub type Group { index: Size }
@@ -64,6 +66,7 @@ pub type Process<Label: Key + Owned + Copy> {
   groups: List<Tally>,
   labels: Labels<Label>,
   next_id: Int,
+  spreads: Spreads = Map(),
 }
   // Every group's counts add up to its observations plus the requests that its children passed up.
   claim hierarchy.is_balanced(@groups)
@@ -160,6 +163,7 @@ pub fn Process.set_settings(edit self, group: Group, group_settings: Settings) {
   }
 
   @groups[group.index].settings = group_settings
+  @spreads.swap_remove(group.index)
 }
 
 // Whether a category is in use anywhere in the process.
@@ -416,12 +420,19 @@ pub fn Process.resample(edit self, edit rng: Rng) {
 // Gives every group the settings that best explain the observations, as nearly as sampling can.
 // Settings that the data says nothing about, as with fewer than two observations in or below their
 // groups, stay as they are. The others are only a first guess, which is dropped if it's far off.
-// A fit also redraws the requests, as `resample` does.
-pub fn Process.fit(edit self, edit rng: Rng, sharing: Sharing = :separate, rounds: Rounds = 100) {
+// A fit also redraws the requests, as `resample` does. If it returns `:unsettled`, call it again,
+// perhaps with more rounds, and it carries on from where it ended.
+pub fn Process.fit(
+  edit self,
+  edit rng: Rng,
+  sharing: Sharing = :separate,
+  rounds: Rounds = 100,
+) -> ignorable Progress {
   claim @keeps_observations(old self) and identical(@labels, old @labels)
 
-  fitting.fit(edit @groups, sharing, rounds, edit rng)
+  progress = fitting.fit(edit @groups, edit @spreads, sharing, rounds, edit rng)
   proof hierarchy.same_observations_same_categories(@groups, old @groups, none)
+  progress
 }
 
 // The claims above are written in terms of these definitions.

@@ -1,13 +1,14 @@
 // Fits every group's settings. Below the root, the observations don't say how they're clustered,
-// and the likely clusters depend on the settings. So it takes turns to resample the clusters and to
-// fit the settings to them, which is Monte Carlo expectation-maximization.
+// and the likely clusters depend on the settings. So a fit first walks at random among the likely
+// ones of both, and keeps scenarios from along the way. Then it climbs to the best settings nearby.
 
-part fitting_start
+part fitting_scenarios, fitting_start
 
 import random { Rng }
 import ./clusters { Positive }
 import ./evidence { Evidence }
 import ./hierarchy
+import ./plausible { Spread, Spreads, State }
 import ./settings { Settings, neutral }
 import ./tally { Tally }
 
@@ -20,60 +21,113 @@ pub type Sharing =
 
 pub type Rounds = Int where it >= 1
 
+// A fit that hasn't settled may not have found the settings yet, and needs more rounds.
+pub type Progress = settled | unsettled
+
+// A stage of fewer sweeps is too short to show a drift.
+const fewest_sweeps_to_settle = 15
+
 // One sample of a few clusters says too little, so settings that followed it would wander and never
 // settle. A round takes samples until they hold about this many uses for each pool. More would be
 // steadier, but slower.
 const sampled_uses = 10_000.0
 
-// Trying a split or a merge takes about as long as resampling this many uses.
-const cost_of_a_try = 4.0
-
-pub fn fit(edit groups: [Tally], sharing: Sharing, rounds: Rounds, edit rng: Rng) {
+// `spreads` holds what earlier fits left, and is replaced by what this one does.
+pub fn fit(
+  edit groups: [Tally],
+  edit spreads: Spreads,
+  sharing: Sharing,
+  rounds: Rounds,
+  edit rng: Rng,
+) -> Progress {
   proved require hierarchy.is_balanced(groups)
   claim hierarchy.is_balanced(groups) and hierarchy.same_observations(groups, old groups)
 
   pools = pools_to_fit(groups, sharing)
-  drop_bad_guesses(edit groups, pools, edit rng)
-  climb(edit groups, pools, rounds, sweeps_for(groups, pools, rounds), edit rng)
+  guessed = pools.filter(pool => not carries_on(groups, spreads, pool))
+  drop_bad_guesses(edit groups, guessed, edit rng)
+
+  // The walk takes small steps, so one turn of climbing first brings the settings to the clusters.
+  sweeps = sweeps_for(groups, pools, rounds)
+  climb(edit groups, pools, 1, min(sweeps, 2), edit rng)
+  scenarios = draw_scenarios(edit groups, pools, sweeps, edit rng)
+  center_settings(edit groups, pools, scenarios)
+  climb(edit groups, pools, rounds, sweeps, edit rng)
+
+  spreads = Map()
+  for pool in pools {
+    for group in pool {
+      states = scenarios.map(scenario => scenario[group])
+      spreads[group] = Spread { fitted: State.of(groups[group]), states }
+    }
+  }
+
+  is_too_short = 0 < sweeps < fewest_sweeps_to_settle
+  has_drifted = pools.any(pool => plausible.has_drifted(spreads, pool))
+  if is_too_short or has_drifted { :unsettled } else { :settled }
 }
 
 // Takes turns to recluster and to fit the settings, and so ends near a peak of the likelihood.
+// That's Monte Carlo expectation-maximization.
 fn climb(edit groups: [Tally], pools: [List<Size>], rounds: Rounds, sweeps: Size, edit rng: Rng) {
   proved require hierarchy.is_balanced(groups) and are_among(pools, groups.size)
   claim hierarchy.is_balanced(groups) and hierarchy.same_observations(groups, old groups)
 
   turns = sweeps.clamp(1, rounds)
-  for _ in 0..turns {
+  var late = List<List<State>>()
+  for turn in 0..turns {
     invariant hierarchy.is_balanced(groups) and hierarchy.same_observations(groups, old groups)
+    invariant late.all(states => states.size == groups.size)
 
     evidence = sample_evidence(edit groups, pools, max(sweeps / turns, 1), edit rng)
     for at, pool in pools {
       if evidence[at].best_settings() is some(best) { set_pool(edit groups, pool, best) }
     }
+
+    if turns - turn <= min(turns / 2, plausible.scenarios) { late.push(groups.map(State.of)) }
+  }
+
+  // The turns keep wandering around the peak, so the middle of the last ones is closer to it.
+  center_settings(edit groups, pools, late)
+}
+
+// Gives each pool the mean of its settings in these snapshots of all the groups, if there are any.
+fn center_settings(edit groups: [Tally], pools: [List<Size>], snapshots: [List<State>]) {
+  proved require hierarchy.is_balanced(groups) and are_among(pools, groups.size)
+  proved require snapshots.all(states => states.size == groups.size)
+  claim hierarchy.is_balanced(groups) and hierarchy.same_observations(groups, old groups)
+
+  for pool in pools {
+    invariant hierarchy.is_balanced(groups) and hierarchy.same_observations(groups, old groups)
+
+    first = pool.first() else continue
+    mean = settings.mean_of(snapshots.map(states => states[first].settings)) else continue
+    set_pool(edit groups, pool, mean)
   }
 }
 
-// How many sweeps of reclustering these rounds come to. A round is about as much work as resampling
-// every use, once for each sample that's needed. It's 0 if the clusters can only be as they are.
+// How many sweeps of reclustering there are in each of a fit's five stages. For each round, that's
+// about as much work as resampling every use, once for each sample that's needed. It's 0 if the
+// clusters can only be as they are.
 fn sweeps_for(groups: [Tally], pools: [List<Size>], rounds: Rounds) -> Size {
-  proved require are_among(pools, groups.size)
+  proved require hierarchy.is_tree(groups) and are_among(pools, groups.size)
 
-  var categories = 0.0, repeats = 0.0, tries = 0.0
-  for group in groups {
-    categories += F64(max(group.category_count(), 1))
-    if group.parent is none { continue }
-    repeats += F64(group.uses - group.category_count())
+  children = groups[1..]
+  if children.all(group => group.uses == group.category_count()) { return 0 }
+
+  // Either kind of sweep is followed by a visit to every group, and to the root's categories.
+  visits = F64(groups.size) + F64(groups[0].category_count())
+  var resampling = visits, reclustering = visits
+  for group in children {
+    resampling += F64(group.uses)
     for category in group.categories() {
-      tries += F64(hierarchy.tries_for(group.uses_of(category)))
+      reclustering += hierarchy.reclustering_cost(group.uses_of(category))
     }
   }
 
-  if tries == 0.0 { return 0 }
-
   // Someone who asks for few rounds wants a quick fit, so those take fewer samples.
   samples = min(samples_needed(groups, pools), rounds / 2 + 1)
-  sweeps =
-    F64(rounds) * F64(samples) * (categories + repeats) / (categories + cost_of_a_try * tries)
+  sweeps = F64(rounds) * F64(samples) * resampling / reclustering
   sweeps.ceil().to_int_clamped(1, 1 << 56)
 }
 

@@ -8,6 +8,20 @@ part of fitting
 // the clusters fall this far short about once in e^10 times.
 const tolerated_shortfall = 10.0
 
+// A pool carries on from an earlier fit, settled or not, if that saw at least half of its uses.
+// Otherwise its settings are only a guess about the data that it has now.
+fn carries_on(groups: [Tally], earlier: Spreads, pool: [Size]) -> Bool {
+  proved require every group in pool { group < groups.size }
+
+  var seen = 0.0, uses = 0.0
+  for group in pool {
+    if earlier.get(group) is some(spread) { seen += F64(spread.fitted.uses) }
+    uses += F64(groups[group].uses)
+  }
+
+  seen >= uses / 2.0
+}
+
 // One bad guess distorts the clusters of the groups around it, so all these pools restart together.
 fn drop_bad_guesses(edit groups: [Tally], pools: [List<Size>], edit rng: Rng) {
   proved require hierarchy.is_balanced(groups) and are_among(pools, groups.size)

@@ -49,7 +49,7 @@ test "a group that only has requests is resampled too" {
   expect_frequency(times_joined, 20_000, 4.0 / 7.0)
 }
 
-test "reclustering gives the requests their exact chances, given what was observed" {
+test "splits and merges give the requests their exact chances, given what was observed" {
   drawn: List<Int> = each([0, 0, 0, 0, 0], [0, 0, 1, 0, 1])
   schedule = [2, 2, 3, 2, 1]
   modeled = [
@@ -76,13 +76,40 @@ test "reclustering gives the requests their exact chances, given what was observ
   }
 
   for _ in 0..10_000 {
-    for _ in 0..30 { recluster(edit groups, edit rng) }
+    for _ in 0..100 {
+      (group, category) = (1 + rng.below(3), Category { id: rng.below(2) })
+      if rng.chance(0.5) {
+        try_split(edit groups, group, category, edit rng)
+      } else {
+        try_merge(edit groups, group, category, edit rng)
+      }
+    }
+
     seen.increment(groups.map(group => group.clusters))
   }
 
   for requests, chance in chances {
     expect_frequency(seen.get(requests) else 0, 10_000, chance / total)
   }
+}
+
+test "reclustering agrees with resampling, for common and rare categories together" {
+  var rng = random.new(1), groups = family(), totals = [0.0; 4], expected = [0.0; 4]
+  for n in 0..200 {
+    add_use(edit groups, 2 + n % 2, Category { id: n / 180 }, :observation, 0, edit rng)
+  }
+
+  var resampled = copy groups
+  for _ in 0..30_000 {
+    recluster(edit groups, edit rng)
+    resample(edit resampled, edit rng)
+    for at in 0..4 {
+      totals[at] += F64(groups[at].clusters)
+      expected[at] += F64(resampled[at].clusters)
+    }
+  }
+
+  for at in 0..4 { expect totals[at].is_near(expected[at], 0.03 * expected[at]) }
 }
 
 test "merging everything leaves one request for each category, at every level" {

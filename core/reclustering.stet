@@ -3,15 +3,24 @@
 
 part of hierarchy
 
-// One sweep, which tries a few splits and merges for each category of each group below the root.
+// A category with fewer uses than this is redrawn more quickly by moving each use.
+const fewest_to_split = 32
+
+// Trying a split or a merge takes about as long as resampling this many uses.
+const cost_of_a_try = 4.0
+
+// One sweep, which redraws the clusters of each category of each group below the root.
 pub fn recluster(edit groups: [Tally], edit rng: Rng) {
   proved require is_balanced(groups)
   claim is_balanced(groups) and same_observations(groups, old groups)
 
   for group in reverse 1..groups.size {
     for category in groups[group].categories() {
-      for _ in 0..tries_for(groups[group].uses_of(category)) {
-        if rng.chance(0.5) {
+      uses = groups[group].uses_of(category)
+      for _ in 0..moves_for(uses) {
+        if uses < fewest_to_split {
+          resample_use(edit groups, group, category, edit rng)
+        } else if rng.chance(0.5) {
           try_split(edit groups, group, category, edit rng)
         } else {
           try_merge(edit groups, group, category, edit rng)
@@ -21,10 +30,15 @@ pub fn recluster(edit groups: [Tally], edit rng: Rng) {
   }
 }
 
-// How many splits and merges a sweep tries, for a category that has these uses. The number mustn't
-// depend on its clusters, or the sweep would favor the clusterings that get fewer tries.
-pub fn tries_for(uses: Int) -> Int {
-  if uses < 2 { 0 } else { uses.isqrt() + uses / 32 }
+// How many moves a sweep makes, for a category that has these uses. The number mustn't depend on
+// its clusters, or the sweep would favor the clusterings that get fewer moves.
+fn moves_for(uses: Int) -> Int {
+  if uses < fewest_to_split { uses } else { uses.isqrt() + uses / 32 }
+}
+
+// How many uses could be resampled in the time that a sweep takes over such a category.
+pub fn reclustering_cost(uses: Int) -> F64 {
+  F64(moves_for(uses)) * if uses < fewest_to_split { 1.0 } else { cost_of_a_try }
 }
 
 // Leaves a group with one cluster for each of its categories.

@@ -31,6 +31,19 @@ pub fn Settings.new(discount: F64, concentration: F64) -> Settings fails Invalid
   Settings { discount, concentration }
 }
 
+// The mean of the discounts, with the geometric mean of the strengths, since those can be orders of
+// magnitude apart. A strength is a concentration plus its discount. It's none for an empty list.
+internal fn mean_of(all: [Settings]) -> Settings? {
+  if all.is_empty() { return none }
+  var discount = 0.0, ln_strength = 0.0
+  for each in all {
+    discount += each.discount / F64(all.size)
+    ln_strength += (each.concentration + each.discount).ln() / F64(all.size)
+  }
+
+  Settings.new(discount, ln_strength.exp() - discount) catch _ { return none }
+}
+
 // The chance that the next draw opens a cluster, in a group that has these uses and clusters.
 internal fn Settings.opening_chance(self, uses: Int, clusters: Int) -> F64 {
   // The formula doesn't cover the first draw, since the concentration may be 0 or negative.

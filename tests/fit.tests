@@ -191,7 +191,55 @@ test "large groups are fitted well from a concentration that's far too high" {
   start = Settings.new(0.0, 100_000.0)
   var process = seeded(Settings.new(0.5, 10.0), children, 20_000, start, edit rng)
 
-  process.fit(edit rng, :by_depth)
+  var hurried = copy process
+  expect hurried.fit(edit rng, :by_depth, rounds: 1) == :unsettled
+
+  expect process.fit(edit rng, :by_depth) == :settled
   fitted = process.settings(process.all_groups()[1])
   expect fitted.discount.is_near(0.5, 0.08) and fitted.concentration.is_near(5.0, 3.0)
+}
+
+test "a fit that's still on its way says so, and later ones carry on from it" {
+  set_time_limit(120s)
+  var rng = random.new(1)
+  children = List.filled(3, Settings.new(0.0, 10_000.0))
+  var process = seeded(Settings.new(0.5, 10.0), children, 20_000, Settings.new(0.5, 1.0), edit rng)
+  child = process.all_groups()[1]
+
+  // The settings that made the data would make about 11,000 requests.
+  expect process.fit(edit rng, :by_depth, rounds: 10) == :unsettled
+  expect process.totals(child).requests < 8000
+
+  for _ in 0..100 { process.fit(edit rng, :by_depth, rounds: 1) }
+  expect 9000 < process.totals(child).requests < 13_000
+}
+
+test "with no requests to guess, a fit settles in one round" {
+  var rng = random.new(1), process = Process<Int>.new(Settings.new(0.0, 100_000.0))
+  for n in 0..each(0, 1, 100) { process.observe(root, n % 7, edit rng) }
+  if each(false, true) { _ = process.add_group(root, Settings.new(0.5, 1.0)) }
+  expect process.fit(edit rng, rounds: 1) == :settled
+}
+
+test "settings that were fitted to a few odd observations are only a guess about many more" {
+  set_time_limit(120s)
+  var rng = random.new(1), source = Process<Int>.new(Settings.new(0.5, 10.0))
+  children = List.filled_by(3, _ => source.add_group(root, Settings.new(0.5, 5.0)))
+  var process = copy source
+
+  // The groups are so alike that they seem to pass every draw up.
+  for n in 0..3000 { process.observe(children[n % 3], -1 - n % 100, edit rng) }
+  process.fit(edit rng, :by_depth, rounds: 30)
+  expect process.settings(children[0]).concentration > 10_000.0
+
+  for n in 0..3000 { process.withdraw(children[n % 3], -1 - n % 100, edit rng) }
+  for child in children {
+    for _ in 0..20_000 {
+      process.observe(child, source.draw(child, edit rng).id, edit rng)
+    }
+  }
+
+  process.fit(edit rng, :by_depth, rounds: 10)
+  expect process.settings(children[0]).concentration.is_near(5.0, 3.0)
+  expect process.settings(children[0]).discount.is_near(0.5, 0.1)
 }
