@@ -1,0 +1,57 @@
+// Judges forecasts by what then happens. It's shared by ranges.tests and the measurements in slow/.
+
+import pitmanyor { Estimate, Forecast, Group, Process, Settings, root }
+import random { Rng }
+
+// A source that draws data, and a process of the same shape that's seeded with it.
+pub data Trial { source: Process<Int>, process: Process<Int>, made_by: Settings, start: Settings }
+
+// The source's root has the `supply` settings, and its other groups have `made_by`.
+pub fn Trial.new(supply: Settings, made_by: Settings, start: Settings) -> Trial {
+  Trial { source: Process.new(supply), process: Process.new(start), made_by, start }
+}
+
+// The settings that README.md's measurements use.
+pub fn Trial.usual() -> Trial {
+  Trial.new(Settings.new(0.5, 10.0), Settings.new(0.5, 5.0), Settings.new(0.5, 1.0))
+}
+
+// Adds levels to the tree, with this many children for each group above. Each lowest group gets
+// these observations, and the first of those groups is returned.
+pub fn Trial.seed(edit self, children: [Int], observations: Int, edit rng: Rng) -> Group {
+  var lowest: List<Group> = [root]
+  for count in children {
+    lowest = lowest.flat_map(parent => List.filled_by(count, _ => {
+      _ = @source.add_group(parent, @made_by)
+      @process.add_group(parent, @start)
+    }))
+  }
+
+  for group in lowest {
+    for _ in 0..observations { @process.observe(group, @source.draw(group, edit rng).id, edit rng) }
+  }
+
+  lowest[0]
+}
+
+// How many outcomes were within their range from 0.05 to 0.95.
+pub data Held { new_to_group: Int = 0, fresh: Int = 0 }
+
+// Has the source really make the draws that were forecast.
+pub fn Trial.judge(
+  edit self,
+  forecast: Forecast,
+  group: Group,
+  draws: Int,
+  edit held: Held,
+  edit rng: Rng,
+) {
+  (in_group, in_all) = (@source.category_count(group), @source.category_count(root))
+  for _ in 0..draws { _ = @source.draw(group, edit rng) }
+  held.new_to_group += Int(holds(forecast.new_to_group, @source.category_count(group) - in_group))
+  held.fresh += Int(holds(forecast.fresh, @source.category_count(root) - in_all))
+}
+
+fn holds(estimate: Estimate, outcome: Int) -> Bool {
+  estimate.quantile(0.05) <= outcome <= estimate.quantile(0.95)
+}
