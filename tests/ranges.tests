@@ -1,5 +1,6 @@
 // Compares the ranges that are forecast after a fit with what really happens.
 
+import pitmanyor { Settings, Sharing }
 import random
 import ./trials { Held, Trial }
 
@@ -16,4 +17,30 @@ test "after a fit, a lone root's range holds about nine outcomes in ten" {
   }
 
   expect 160 <= held.new_to_group <= 196 and 160 <= held.fresh <= 196
+}
+
+// Each is how many children a group has, at each level.
+const shapes: List<List<Int>> = [[1], [3], [1, 1], [2, 2]]
+
+test "so does a range in any tree, whatever made the data and however it's fitted" {
+  set_time_limit(120s)
+  shape = each(0..shapes.size)
+  var rng = random.new(shape), held = Held {}
+  for _ in 0..100 {
+    made_by =
+      List.filled_by(2, _ => Settings.new(0.3 + 0.5 * rng.float(), 2.0 + 20.0 * rng.float()))
+    var trial = Trial.new(made_by[0], made_by[1], Settings.new(0.5, 1.0))
+    group = trial.seed(shapes[shape], 30 + rng.below(120), edit rng)
+    draws = 1000 + rng.below(4000)
+    trial.process.fit(edit rng, Sharing.all[rng.below(2)], rounds: 12)
+    trial.judge(
+      trial.process.forecast(group, draws, edit rng, 300),
+      group,
+      draws,
+      edit held,
+      edit rng,
+    )
+  }
+
+  expect 78 <= held.new_to_group <= 98 and 78 <= held.fresh <= 98
 }
