@@ -7,6 +7,7 @@
 import random { Rng }
 import ./hierarchy
 import ./tally { Category, Tally }
+import ./urn
 
 // How many runs to simulate. The error in a mean falls with the square root of this.
 pub type Runs = Int where it >= 1
@@ -87,34 +88,13 @@ fn ancestors_of(groups: [Tally], group: Size) -> List<Level> {
   }
 }
 
-// Simulates how many of a group's next draws open a cluster, without visiting the others. The
-// chance only falls until one does. So it skips ahead as if the chance had stayed the same, and
-// then keeps that opening by the share of the chance that's left.
+// Simulates how many of a group's next draws open a cluster, without visiting the others.
 fn count_requests(tally: Tally, draws: Size, edit rng: Rng) -> Int {
   claim 0 <= result <= draws
 
-  var done = 0, requests = 0
-  loop {
-    invariant 0 <= requests <= done <= draws
-    decreases draws - done
-
-    clusters = tally.clusters + requests
-    highest = tally.settings.opening_chance(tally.uses + done, clusters)
-    skipped = failures_before_success(highest, edit rng) else return requests
-    if skipped >= draws - done { return requests }
-    done += skipped
-    requests += Int(
-      rng.chance(tally.settings.opening_chance(tally.uses + done, clusters) / highest)
-    )
-    done += 1
-  }
-}
-
-// Draws from the geometric distribution. It returns none for more failures than a Size can count.
-fn failures_before_success(chance: F64, edit rng: Rng) -> Size? {
-  if chance >= 1.0 { return 0 }
-  failures = (-rng.float()).log1p() / (-chance).log1p()
-  Size.of(try failures.floor().to_int())
+  urn.count_successes(draws, edit rng, (done, requests) => {
+    tally.settings.opening_chance(tally.uses + done, tally.clusters + requests)
+  })
 }
 
 // `answered` is the number of requests that came before this one in the run.

@@ -22,8 +22,3 @@ test "skipping ahead gives the exact mean, even over a trillion draws" {
 
   expect total.abs() <= 5.0 * squares.sqrt()
 }
-
-test "a chance that rounds to 0 never succeeds" {
-  var rng = random.new(1)
-  expect failures_before_success(each(0.0, 1e-300), edit rng) is none
-}
