@@ -27,6 +27,7 @@ pub type Category = tally.Category
 pub type Forecast = forecast.Forecast
 pub type Estimate = forecast.Estimate
 pub type Runs = forecast.Runs
+pub type Assuming = forecast.Assuming
 pub type Sharing = fitting.Sharing
 pub type Rounds = fitting.Rounds
 pub type Progress = fitting.Progress
@@ -96,6 +97,8 @@ pub type Process<Label: Key + Owned + Copy> {
   }
   // No other call changes a group's settings.
   claim every method except [set_settings, fit] { hierarchy.same_settings(@groups, old @groups) }
+  // Nor does one change what forecasts know of their error.
+  claim every method except [set_settings, fit] { identical(@spreads, old @spreads) }
   // Only `add_group` changes the tree of groups.
   claim every method except [add_group] {
     @groups.size == old @groups.size
@@ -105,7 +108,7 @@ pub type Process<Label: Key + Owned + Copy> {
 // Starts a process with no categories, and just the root group, which has these settings.
 pub fn Process.new(root_settings: Settings) -> Process<Label> {
   claim every category: Category { not result.has(category) }
-  claim identical(result.settings(root), root_settings)
+  claim identical(result.settings(root), root_settings) and result.spreads.size == 0
 
   Process { groups: [Tally.new(none, root_settings)], labels: Labels.new(), next_id: 0 }
 }
@@ -143,14 +146,17 @@ pub fn Process.settings(self, group: Group) -> Settings {
   @groups[group.index].settings
 }
 
-// Changes how a group grows from now on. Its counts stay as they are.
+// Changes how a group grows from now on. Its counts stay as they are. Forecasts take these
+// settings as exact, until a fit replaces them.
 pub fn Process.set_settings(edit self, group: Group, group_settings: Settings) {
   require @has_group(group)
   claim identical(@settings(group), group_settings) and @keeps_observations(old self)
   claim identical(@labels, old @labels) and @groups.size == old @groups.size
+  claim not @spreads.has(group.index)
   claim every other: Group {
     if @has_group(other) and other != group {
       identical(@settings(other), (old self).settings(other))
+        and identical(@spreads.get(other.index), (old self).spreads.get(other.index))
     }
   }
 
@@ -388,8 +394,8 @@ pub fn Process.expected_new(self, draws: Size) -> F64 {
   growth.expected_openings(supply.settings, supply.uses, supply.clusters, draws)
 }
 
-// Simulates what this many more draws from one group would bring, with its settings as they are.
-// So if they were fitted, the real outcome is less certain than the runs' spread suggests.
+// Simulates what this many more draws from one group would bring. It allows for the error in any
+// fitted settings of the group and its ancestors, unless you pass `assuming: :exact_settings`.
 // The time for each run depends on the requests that the group would make, and not on the draws.
 pub fn Process.forecast(
   self,
@@ -397,12 +403,18 @@ pub fn Process.forecast(
   draws: Size,
   edit rng: Rng,
   runs: Runs = 1000,
+  assuming: Assuming = :plausible_settings,
 ) -> Forecast {
   require @has_group(group)
   claim never panics
   claim result.new_to_group.is_at_most(draws) and result.fresh.is_at_most(draws)
 
-  forecast.simulate_draws(@groups, group.index, draws, runs, edit rng)
+  match assuming {
+    :plausible_settings => {
+      forecast.simulate_scenarios(@groups, @spreads, group.index, draws, runs, edit rng)
+    }
+    :exact_settings => forecast.simulate_draws(@groups, group.index, draws, runs, edit rng)
+  }
 }
 
 // Redraws which uses were repeats and which were requests, and keeps every observation. `observe`
@@ -429,6 +441,7 @@ pub fn Process.fit(
   rounds: Rounds = 100,
 ) -> ignorable Progress {
   claim @keeps_observations(old self) and identical(@labels, old @labels)
+  claim @next_id == old @next_id
 
   progress = fitting.fit(edit @groups, edit @spreads, sharing, rounds, edit rng)
   proof hierarchy.same_observations_same_categories(@groups, old @groups, none)

@@ -98,6 +98,10 @@ test "the most extreme settings still draw, forecast and fit" {
   // The fit's search has the only panics that aren't proved to be out of reach.
   process.fit(edit rng, each(:separate, :by_depth), rounds: 3)
   expect total_probability(process, north).is_near(1.0, 1e-12)
+
+  process.set_settings(each(root, north), extreme)
+  mixed = process.forecast(north, 100, edit rng, runs: 10)
+  expect mixed.fresh.mean() <= mixed.new_to_group.mean() <= 100.0
 }
 
 fn total_probability(process: Process<Text>, group: Group) -> F64 {

@@ -4,13 +4,23 @@
 // to categories that the group has met by then, so only a draw that joins what was there at the
 // start can find an old category that's new to the group.
 
+part forecast_scenarios
+
 import random { Rng }
 import ./hierarchy
+import ./plausible { Scenario, Spreads, State }
 import ./tally { Category, Tally }
-import ./urn
+import ./urn { Urn }
 
 // How many runs to simulate. The error in a mean falls with the square root of this.
 pub type Runs = Int where it >= 1
+
+// What a forecast takes the settings to be.
+pub type Assuming =
+  // Those that were fitted could be any that the fit found plausible. The others are exact.
+  | plausible_settings
+  // All of them are exact, which makes a range too narrow after a fit.
+  | exact_settings
 
 // The spread of a number over the simulated runs.
 pub type Estimate { sorted: List<Int> } where sorted.size >= 1
@@ -44,6 +54,7 @@ type Level { group: Size, uses: Int, clusters: Int }
 
 type Run { ancestors: List<Level>, borrowed: Set<Category> = Set(), fresh: Int = 0 }
 
+// Takes all the settings as exact.
 pub fn simulate_draws(
   groups: [Tally],
   group: Size,

@@ -1,5 +1,6 @@
 import random
 import ./growth
+import ./plausible { Spread }
 import ./settings { Settings }
 
 test "a quantile is the least outcome that enough runs didn't exceed" {
@@ -21,4 +22,44 @@ test "skipping ahead gives the exact mean, even over a trillion draws" {
   }
 
   expect total.abs() <= 5.0 * squares.sqrt()
+}
+
+test "scenarios that all match the process forecast as it does, at every level" {
+  var rng = random.new(1), groups: List<Tally> = [Tally.new(none, Settings.new(0.6, 9.0))]
+  for (parent, discount, concentration) in [
+    (0, 0.7, 9.0),
+    (1, 0.8, 4.0),
+    (1, 0.5, 9.0),
+    (1, 0.7, -0.2),
+  ] {
+    hierarchy.add_group(edit groups, parent, Settings.new(discount, concentration))
+  }
+
+  // The last group stays empty.
+  for n in 0..each(0, 300) {
+    (group, category) = ([0, 2, 3, 3, 3][n % 5], Category { id: rng.below(1 + rng.below(100)) })
+    joins_at = hierarchy.joining_group_for(groups, group, category, edit rng)
+    hierarchy.add_use(edit groups, group, category, :observation, joins_at, edit rng)
+  }
+
+  var spreads = Spreads()
+  for at, group in groups {
+    fitted = State.of(group)
+    spreads[at] = Spread { fitted, states: List.filled(plausible.scenarios, fitted) }
+  }
+
+  (group, draws) = (each(0, 1, 2, 4), each(1, 40, 2000))
+  exact = simulate_draws(groups, group, draws, 4000, edit rng)
+  found = simulate_scenarios(groups, spreads, group, draws, 4000, edit rng)
+  expect_alike(found.new_to_group, exact.new_to_group)
+  expect_alike(found.fresh, exact.fresh)
+}
+
+// Two samples of 4,000 from one distribution differ by more about once in 10,000 times.
+fn expect_alike(first: Estimate, second: Estimate) {
+  for most in first.sorted {
+    (a, b) =
+      (first.sorted.partition_point(n => n <= most), second.sorted.partition_point(n => n <= most))
+    expect (a - b).abs() <= 200
+  }
 }

@@ -7,6 +7,8 @@ import ./tally { Tally }
 // group's state in one only goes with the other groups' states in the same one.
 pub const scenarios = 200
 
+pub type Scenario = Int where 0 <= it < scenarios
+
 // All that a group's growth depends on. Other settings explain the same observations by other
 // numbers of requests, so the totals have to be kept with them.
 pub data State { settings: Settings, uses: Size, clusters: Size } where clusters <= uses
@@ -20,6 +22,26 @@ pub data Spread { fitted: State, states: List<State> } where states.size == scen
 
 // The spread of each group whose settings were fitted. Any other group's settings count as exact.
 pub type Spreads = Map<Size, Spread>
+
+// A group's state in a scenario, grown or shrunk as its own totals have been since the fit.
+pub fn state_of(groups: [Tally], spreads: Spreads, group: Size, scenario: Scenario) -> State {
+  proved require group < groups.size
+
+  now = groups[group]
+  Spread { fitted, states } = spreads.get(group) else return State.of(now)
+  sampled = states[scenario]
+
+  // Each category takes at least one cluster, and each cluster at least one use.
+  least = now.category_count()
+  uses = scaled(now.uses, sampled.uses, fitted.uses).to_int_clamped(least, 1 << 56)
+  clusters = scaled(now.clusters, sampled.clusters, fitted.clusters).to_int_clamped(least, uses)
+  State { settings: sampled.settings, uses, clusters }
+}
+
+// A group that was empty at the fit was empty in every scenario.
+fn scaled(now: Int, sampled: Int, fitted: Int) -> F64 {
+  if fitted == 0 { F64(now) } else { (F64(now) * F64(sampled) / F64(fitted)).round() }
+}
 
 // Whether these groups' requests were still on their way up or down as the scenarios were drawn.
 pub fn has_drifted(spreads: Spreads, groups: [Size]) -> Bool {

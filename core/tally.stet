@@ -85,11 +85,17 @@ pub fn Tally.choose(self, edit rng: Rng) -> Category {
   require @uses > 0
   claim @has(result)
 
+  @choose_by(F64(@uses - @clusters) / @settings.weight(@uses, @clusters), edit rng)
+}
+
+// The same, where the uses that joined a cluster have this share of the weight, if there are any.
+pub fn Tally.choose_by(self, joined_share: F64, edit rng: Rng) -> Category {
+  require @uses > 0
+  claim @has(result)
+
   repeats = @uses - @clusters
   prove @clusters >= 1
-  prove if repeats == 0 { @settings.weight(@uses, @clusters) > 0.0 }
-  prove if repeats == 0 { F64(repeats) / @settings.weight(@uses, @clusters) <= 0.0 }
-  position = if rng.chance(F64(repeats) / @settings.weight(@uses, @clusters)) {
+  position = if rng.chance(joined_share) and repeats > 0 {
     @joined.position_at(rng.below(repeats))
   } else {
     @opened.position_at(rng.below(@clusters))

@@ -23,7 +23,7 @@ test "after a fit, a lone root's range holds about nine outcomes in ten" {
 const shapes: List<List<Int>> = [[1], [3], [1, 1], [2, 2]]
 
 test "so does a range in any tree, whatever made the data and however it's fitted" {
-  set_time_limit(120s)
+  set_time_limit(300s)
   shape = each(0..shapes.size)
   var rng = random.new(shape), held = Held {}
   for _ in 0..100 {

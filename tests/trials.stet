@@ -28,7 +28,9 @@ pub fn Trial.seed(edit self, children: [Int], observations: Int, edit rng: Rng) 
   }
 
   for group in lowest {
-    for _ in 0..observations { @process.observe(group, @source.draw(group, edit rng).id, edit rng) }
+    for _ in 0..observations {
+      @process.observe(group, @source.draw(group, edit rng).id, edit rng)
+    }
   }
 
   lowest[0]

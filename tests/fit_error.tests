@@ -1,0 +1,100 @@
+// Checks which settings a forecast takes as exact, and which it allows to be in error.
+
+import pitmanyor { Estimate, Group, Process, Settings, root }
+import random
+import ./trials { Trial }
+
+// Returns a fitted process with 100 observations in each lowest group, and the first of those.
+fn fitted(children: [Int]) -> (Process<Int>, Group) {
+  var rng = random.new(1), trial = Trial.usual()
+  group = trial.seed(children, 100, edit rng)
+  trial.process.fit(edit rng, rounds: 20)
+  (trial.process, group)
+}
+
+fn width(estimate: Estimate) -> F64 { F64(estimate.quantile(0.95) - estimate.quantile(0.05)) }
+
+// Whether both default ranges are wider than the exact ones, by more than chance would make them.
+fn allows_for_error(process: Process<Int>, group: Group, draws: Size = 1000) -> Bool {
+  var rng = random.new(2)
+  usual = process.forecast(group, draws, edit rng)
+  exact = process.forecast(group, draws, edit rng, assuming: :exact_settings)
+  width(usual.fresh) > 1.3 * width(exact.fresh)
+    and width(usual.new_to_group) > 1.3 * width(exact.new_to_group)
+}
+
+// Whether this process's default forecast is the other's exact one, for the same seed.
+fn matches_exact(process: Process<Int>, other: Process<Int>, group: Group) -> Bool {
+  var first = random.new(2), second = random.new(2)
+  usual = process.forecast(group, 1000, edit first)
+  exact = other.forecast(group, 1000, edit second, assuming: :exact_settings)
+  summary(usual.fresh) == summary(exact.fresh)
+    and summary(usual.new_to_group) == summary(exact.new_to_group)
+}
+
+fn summary(estimate: Estimate) -> (F64, Int, Int) {
+  (estimate.mean(), estimate.quantile(0.05), estimate.quantile(0.95))
+}
+
+test "a process that was never fitted keeps its forecast for a given seed" {
+  var rng = random.new(1), trial = Trial.usual()
+  group = trial.seed([2, 2], 100, edit rng)
+  trial.process.resample(edit rng)
+  forecast = trial.process.forecast(group, 100_000, edit rng)
+  expect (summary(forecast.new_to_group), summary(forecast.fresh))
+    == ((36.671, 25, 50), (24.349, 14, 37))
+}
+
+test "settings that are given again are exact again" {
+  (original, child) = fitted([3])
+  var process = copy original
+  for group in process.all_groups() { process.set_settings(group, process.settings(group)) }
+  expect matches_exact(process, original, each(root, child))
+}
+
+test "the error of any one group on the way to the root is enough, and a sibling's isn't" {
+  var (process, town) = fitted([2, 2])
+  region = process.parent(town) else panic("a town has a parent")
+  kept = process.all_groups()[each(0..7)]
+  for group in process.all_groups() {
+    if group != kept { process.set_settings(group, Settings.new(0.9, 100.0)) }
+  }
+
+  if [root, region, town].has(kept) {
+    expect allows_for_error(process, town, 10_000)
+  } else {
+    expect matches_exact(process, process, town)
+  }
+}
+
+test "observing, drawing, withdrawing and resampling don't make the settings exact" {
+  var (process, _) = fitted([])
+  var rng = random.new(3)
+  process.observe(root, 0, edit rng)
+  _ = process.draw(root, edit rng)
+  process.withdraw(root, 0, edit rng)
+  process.resample(edit rng)
+  expect allows_for_error(process, root)
+}
+
+test "a child that's added after a fit shares the root's error, and no draws still bring nothing" {
+  var (process, _) = fitted([])
+  child = process.add_group(root, Settings.new(0.5, 1000.0))
+  expect allows_for_error(process, child)
+
+  var rng = random.new(3)
+  nothing = process.forecast(each(root, child), 0, edit rng)
+  expect nothing.new_to_group.quantile(1.0) == 0 and nothing.fresh.quantile(1.0) == 0
+}
+
+test "settings that a fit leaves alone are exact, even if an earlier one chose them" {
+  var (process, _) = fitted([])
+  var rng = random.new(3)
+  while process.totals(root).observations > 1 {
+    process.withdraw_category(root, process.categories(root)[0], edit rng)
+  }
+
+  expect allows_for_error(process, root)
+  process.fit(edit rng)
+  expect matches_exact(process, process, root)
+}
