@@ -96,7 +96,8 @@ fn Evidence.best_strength(self, discount: F64) -> F64 {
 // but repeats, would be explained best by settings that aren't valid.
 fn Evidence.size_score(self, discount: F64) -> F64 {
   var score = F64(@samples) * 2.0 * (-discount).log1p()
-  for size, times in @cluster_sizes { score += times * ln_rising(1.0 - discount, 1.0, size - 1) }
+  alone = (1.0 - discount).ln_gamma()
+  for size, times in @cluster_sizes { score += times * ((F64(size) - discount).ln_gamma() - alone) }
 
   score
 }

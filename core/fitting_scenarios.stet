@@ -4,7 +4,7 @@
 part of fitting
 
 // With nothing to recluster, the settings are redrawn this often between scenarios.
-const redraws_without_sweeps = 10
+const redraws_without_sweeps = 5
 
 // The scenarios are spread over this many times the sweeps that lead up to them.
 const scenario_stages = 3

@@ -7,7 +7,7 @@ part of hierarchy
 const fewest_to_split = 32
 
 // Trying a split or a merge takes about as long as resampling this many uses.
-const cost_of_a_try = 4.0
+const cost_of_a_try = 5.5
 
 // One sweep, which redraws the clusters of each category of each group below the root.
 pub fn recluster(edit groups: [Tally], edit rng: Rng) {
