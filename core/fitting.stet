@@ -48,8 +48,9 @@ pub fn fit(
   drop_bad_guesses(edit groups, guessed, edit rng)
 
   // The walk takes small steps, so one turn of climbing first brings the settings to the clusters.
+  // It's a long one, since a restart's merged clusters would mislead it until they've grown back.
   sweeps = sweeps_for(groups, pools, rounds)
-  climb(edit groups, pools, 1, min(sweeps, 2), edit rng)
+  climb(edit groups, pools, 1, sweeps.ceil_div(5), edit rng)
   scenarios = draw_scenarios(edit groups, pools, sweeps, edit rng)
   center_settings(edit groups, pools, scenarios)
   climb(edit groups, pools, rounds, sweeps, edit rng)
@@ -106,9 +107,9 @@ fn center_settings(edit groups: [Tally], pools: [List<Size>], snapshots: [List<S
   }
 }
 
-// How many sweeps of reclustering there are in each of a fit's five stages. For each round, that's
-// about as much work as resampling every use, once for each sample that's needed. It's 0 if the
-// clusters can only be as they are.
+// How many sweeps of reclustering make one stage of a fit. The walk takes four stages, and the
+// climb takes one. For each round, a stage is about as much work as resampling every use, once for
+// each sample that's needed. It's 0 if the clusters can only be as they are.
 fn sweeps_for(groups: [Tally], pools: [List<Size>], rounds: Rounds) -> Size {
   proved require hierarchy.is_tree(groups) and are_among(pools, groups.size)
 

@@ -29,8 +29,7 @@ fn drop_bad_guesses(edit groups: [Tally], pools: [List<Size>], edit rng: Rng) {
 
   if pools.all(pool => explains_clusters(groups, pool)) { return }
 
-  // A fit is much quicker to add the clusters that it lacks than to lose those that it doesn't
-  // need.
+  // Merging every category's clusters leaves no trace of the guess.
   for pool in reverse pools {
     invariant hierarchy.is_balanced(groups) and hierarchy.same_observations(groups, old groups)
 

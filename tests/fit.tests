@@ -243,3 +243,14 @@ test "settings that were fitted to a few odd observations are only a guess about
   expect process.settings(children[0]).concentration.is_near(5.0, 3.0)
   expect process.settings(children[0]).discount.is_near(0.5, 0.1)
 }
+
+// A restart leaves the root with one use of each category, as if it never repeated any.
+test "a lone child with a long tail doesn't leave the root stuck where a restart put it" {
+  set_time_limit(120s)
+  var rng = random.new(each(1..=8))
+  start = Settings.new(0.5, 1.0)
+  var process = seeded(Settings.new(0.9, 100.0), [Settings.new(0.9, 50.0)], 20_000, start, edit rng)
+
+  process.fit(edit rng)
+  expect process.settings(root).concentration < 2000.0
+}
