@@ -210,6 +210,12 @@ test "a fit that's still on its way says so, and later ones carry on from it" {
   expect process.fit(edit rng, :by_depth, rounds: 10) == :unsettled
   expect process.totals(child).requests < 8000
 
+  // Not even a new group's bad guess sends it back to the start.
+  so_far = process.totals(child).requests
+  _ = process.add_group(root, Settings.new(0.0, 0.001))
+  process.fit(edit rng, :by_depth, rounds: 1)
+  expect process.totals(child).requests > so_far
+
   for _ in 0..100 { process.fit(edit rng, :by_depth, rounds: 1) }
   expect 9000 < process.totals(child).requests < 13_000
 }
