@@ -25,7 +25,9 @@ fn main() {
   }
 
   words.withdraw(macbeth, "dagger", edit rng)  // That was its last use, so it disappears.
-  words.fit(edit rng, :by_depth)  // After seeding, either fit or resample 100 times.
+
+  // After seeding, either fit or resample 100 times.
+  if words.fit(edit rng, :by_depth) is :unsettled { Console.print("The fit needs more rounds") }
 
   fresh = words.forecast(hamlet, 100, edit rng).fresh
   Console.print("100 more words bring {fresh.quantile(0.05)} to {fresh.quantile(0.95)} new ones")
@@ -46,10 +48,10 @@ demo/main.stet is a longer example.
 | `observe_new`, `observe_category`, `withdraw_category` | The same by category, with no label. |
 | `find(label)`, `label(category)`, `set_label(category, label)` | Go between labels and categories. One that a draw invented has no label until you set it. |
 | `probability(group, category)`, `novelty(group)` | The chance that the next draw is that category, or a fresh one. |
-| `fit(rng, sharing, rounds)` | Fits each group's settings. Pass `:by_depth` to fit one set for each level, if the groups are small or many. |
-| `forecast(group, draws, rng, runs)` | Simulates how many categories would be `new_to_group`, and how many `fresh` to every group. Each has a `mean()` and a `quantile(fraction)`. |
+| `fit(rng, sharing, rounds)` | Fits each group's settings, and returns `:settled` or `:unsettled`. Pass `:by_depth` to fit one set for each level, if the groups are small or many. |
+| `forecast(group, draws, rng, runs, assuming)` | Simulates how many categories would be `new_to_group`, and how many `fresh` to every group. Each has a `mean()` and a `quantile(fraction)`. It allows for the error in fitted settings, unless you pass `assuming: :exact_settings`. |
 | `expected_new(draws)` | The exact mean number of fresh categories, for draws from the root. |
-| `resample(rng)` | Redraws which observations were requests, which brings a seeded process closer to the right chances. See Seeding. Each round of `fit` does this too. |
+| `resample(rng)` | Redraws which observations were requests, which brings a seeded process closer to the right chances. See Seeding. `fit` redraws them too. |
 | `counts(group, category)`, `totals(group)` | A group's `observations`, its `uses` (those plus its children's requests), and its own `requests`. |
 | `has`, `categories`, `category_count`, `all_groups`, `has_group`, `parent`, `settings`, `set_settings` | Read the rest of the process, or change a group's settings. |
 
@@ -58,7 +60,7 @@ Use a group or a category only with the process that it came from, or a later co
 ## Seeding
 An observation doesn't say whether it was a repeat or a request, so `observe` guesses from what came before it. Once there are child groups, those guesses skew the chances and the forecasts, even if the data is shuffled. So does data that has since been withdrawn.
 
-**After seeding child groups, call `resample` about 100 times, or `fit`,** whose 100 rounds each resample. Do the same after withdrawing much of the data, or changing the settings that it was seeded under. A root that's alone needs none of this, and nor does a process that only draws.
+**After seeding child groups, call `resample` about 100 times, or `fit`,** which redraws the requests too. Do the same after withdrawing much of the data, or changing the settings that it was seeded under. A root that's alone needs none of this, and nor does a process that only draws.
 
 This is how far one group's `novelty` was from that of the process that drew the data. There were three groups of 20,000 observations, and each figure is the mean of six runs.
 
@@ -68,23 +70,49 @@ This is how far one group's `novelty` was from that of the process that drew the
 | Word by word, as from a table of counts | -48% | -22% | -5% | -3% |
 | Shuffled | +1% | -1% | 0% | +1% |
 
-Shuffling isn't a cure: it left the chance of a word that only other groups have 16% too high. Larger groups settle more slowly. With 200,000 observations each, seeded word by word, `novelty` was still about 7% low after 100 resamples, and 3% after 300. Nothing tells you when it has settled, so watch a chance that you care about until it stops drifting.
+Shuffling isn't a cure: it left the chance of a word that only other groups have 16% too high. Larger groups settle more slowly. With 200,000 observations each, seeded word by word, `novelty` was still about 7% low after 100 resamples, and 3% after 300. Nothing tells you when resampling has settled, so watch a chance that you care about until it stops drifting.
 
-## Fits and forecasts
-A fit searches for the settings with the highest likelihood, under a weak prior that counts for about three draws. For a root alone that's deterministic. With child groups it's Monte Carlo EM, which climbs to a peak near where it starts, and nothing tests that it has settled. It also varies with the seed: for the same three groups of 1,000 observations, sixteen fits forecast from 84 to 118 fresh categories. A parent with a single child and no observations of its own is hard to tell apart from that child, so their fitted settings depend on where they started.
+## Fits
+A fit searches for the settings with the highest likelihood, under a weak prior that counts for about three draws. It first walks at random among the settings and requests that could explain the data, and keeps 200 of those *scenarios* for forecasts. Then it climbs to a peak, which is what `settings` reports, and what draws, `probability`, `novelty` and `expected_new` use. For a lone root that peak is always the same, and with child groups it varies with the seed. A parent with a single child and no observations of its own is hard to tell apart from that child, so their settings vary most.
 
-Large groups take more rounds. A tree of three levels with 100 observations in each lowest group settled in 60 rounds, from settings that were far off on either side. With 3,000 in each, the concentrations were still out by a factor of two or more after 100 rounds, and not quite settled after 400.
+**Your first guess doesn't decide the answer.** If it doesn't explain the counts, the fit drops it, and starts from (0.5, 1). This is the mean `new_to_group` for 200,000 draws, after five groups of 20,000 were fitted by depth, over twelve sets of data. The source's own forecast was 134. Here and below, the source's root has discount 0.5 and concentration 10, written (0.5, 10), and its other groups have (0.5, 5), unless others are given.
 
-**After a fit, a forecast's range is too narrow.** It takes the settings as given, and leaves out any error in them. This is how often the range from 0.05 to 0.95 held the outcome, which would be 90% with the true settings. There were three groups that were made with the same settings, and each forecast `new_to_group` for ten times its observations. Each figure is from 100 sets of data.
+| Start | (0.5, 1) | (0, 100000) | (0.5, 1000) | (0, 0.001) |
+|-|-:|-:|-:|-:|
+| Forecast | 136 | 136 | 136 | 136 |
+| Settled, of 12 | 9 | 12 | 12 | 10 |
 
-| Observations in each group | 25 | 100 | 1,000 |
-|-|-:|-:|-:|
-| Fitted separately | 37% | 46% | 56% |
-| Fitted `:by_depth` | 48% | 63% | 71% |
+**If a fit returns `:unsettled`, call it again,** with more rounds if that keeps happening. It carries on from where it ended. The check compares each set of groups' requests in the first and the second half of the scenarios, and objects if they're more than 1.5 standard deviations apart. A fit of just a few rounds is too short to tell, and is unsettled however often you repeat it, unless there are no requests to guess, as for a lone root.
+- **It can miss** a drift that's slow beside the noise, a better peak that the walk never came near, and one group's drift among many that share their settings. It doesn't say whether a Pitman-Yor process suits your data at all.
+- So if you replace a fitted process's data with quite different data, call `set_settings` on its groups. The next fit then takes them as a guess, and not as progress to carry on from.
+- It can object to a fit that's good, but whose walk was slow. Three groups of 20,000 from (0.8, 50), under (0.8, 100), were unsettled in 36 fits of 50, though their ranges held. With 400 rounds, all of 12 settled.
+- Groups that pass most of their draws up need many more rounds. Three of 20,000 from (0, 10000) were always unsettled after 100, and forecast twice the truth. They settled in 1,000.
 
-The means ran low too, typically by 38% for the smallest groups fitted separately, and by 7% for the largest by depth.
+## Forecasts
+After a fit, each run of a forecast takes one of its scenarios, so the mean and the quantiles allow for the error in the group's settings and in its ancestors'. Settings that you gave count as exact until a fit replaces them, and so do those that a fit leaves alone. `set_settings` makes that one group's exact again.
 
-A draw, an observation or a withdrawal took under a microsecond in a tree of 111 groups with ten million observations, and a round of `fit` took 3 seconds. With less than about 10,000 observations for each set of settings, a round resamples several times, and a whole fit takes up to half a second for each set. A forecast takes about 50 ns for each simulated request to the root, in each of its runs (1,000 by default).
+This is how often the range from 0.05 to 0.95 held the outcome in 200 trials, where 180 is right. Each forecast was for ten times the group's observations. slow/ranges.stet prints this table, and slow/starts.stet the one above.
+
+| Data and fit | `new_to_group` | `fresh` | `new_to_group` with `:exact_settings` | Fits that settled |
+|-|-:|-:|-:|-:|
+| A lone root of 100 | 186 | 186 | 78 | 200 |
+| A lone root of 1,000 | 182 | 182 | 128 | 200 |
+| Three children of 100, separately | 190 | 188 | 84 | 200 |
+| Three children of 100, by depth | 176 | 180 | 135 | 200 |
+| Three children of 1,000, by depth | 178 | 175 | 151 | 200 |
+| A lone child of 1,000, separately | 178 | 178 | 74 | 174 |
+
+**Where a range still falls short.** These were measured by hand.
+- After an unsettled fit, it can be too narrow, or miss altogether.
+- If the true discount is 0, every scenario's is too high. A lone root's range then held 82% to 85% of the time, and its mean was 20% to 65% high.
+- A large lone child with a long tail is explored slowly. With 20,000 observations from (0.8, 20), under (0.7, 30), the range held 86% of the time.
+- With little data, most misses are above the range. For three groups of 25, all 13 of 100 were.
+- Scenarios follow the size of the counts after a fit, but learn nothing from later data or from `set_settings`. When one of a lone child and its root was set to the truth, the range still held, but the mean was 20% to 40% high. Fit again after the data has changed much.
+
+## Speed
+A draw, an observation or a withdrawal took under a microsecond in a tree of 111 groups with ten million observations, and a round of `fit` took 5 seconds. A whole fit of five groups of 20,000 takes 3.5 seconds, and one of small groups up to a second for each set of settings. The scenarios take about 6 KB for each fitted group, and twice that during the fit.
+
+With exact settings, a forecast takes about 50 ns for each simulated request to the root, in each of its runs (1,000 by default). After a fit, it counts long stretches of requests by a normal approximation, so a longer forecast takes little more time.
 
 ## What's proved
 These hold after every call that returns.
@@ -93,10 +121,11 @@ These hold after every call that returns.
 - A category exists exactly while some group has an observation of it. Once it's gone, no group counts it and no label finds it.
 - A fresh category never takes the identifier of an earlier one, and one that has disappeared never comes back.
 - Only `add_group` changes the tree, and it adds just one group.
-- A draw, an observation or a withdrawal changes that group's observations of that category by one, and no others. Fitting and resampling change none.
+- A draw, an observation or a withdrawal changes that group's observations of that category by one, and no others. Fitting and resampling change none, and no label or identifier. A forecast only reads the process.
 - A withdrawal is refused exactly when the group has no such observation of its own, and a refused call changes nothing in the process.
 - A category keeps its label until it disappears, or `set_label` gives it another. `find` and `label` agree with each other.
 - Only `set_settings` and `fit` change a group's settings, and `set_settings` changes no other group's, and no counts.
+- Only `fit` gives a group scenarios. Only `fit` and `set_settings` change or drop them, and `set_settings` drops just that group's. What a forecast makes of them is only tested.
 - `categories` lists each category that the group uses once, with the most used first, and the oldest first among equals.
 - The whole-number weights that a draw chooses by are in step with the counts, and looking up an offset finds the weight that covers it. Turning those into chances is only tested.
 - Each run of a forecast has between 0 and `draws` new categories. That it has the right number is only tested.
@@ -114,4 +143,7 @@ Each proof is checked with Int or Text as the label's type.
 - Which of the refusals a call gives. Generated runs of calls are compared with a plain list of observations, labels and settings.
 - Forecasts are compared with real draws, and `expected_new` with a step-by-step mean and with values worked out to 400 digits.
 - Fits are compared with a grid of other settings, and with the settings that made the data, in trees of one, two and three levels. For two small groups, they're compared with the nearest peak of the exact likelihood.
+- That a fit's start doesn't matter, for large groups and drawn guesses, and that a fit that's on its way says so. Its splits, merges and redrawn settings are compared with their exact distributions.
+- That ranges hold after a fit. They're compared with real outcomes for a lone root, and for short fits of trees of two and three levels. Each group on the way to the root has to widen them by its own error. The full measurements are in slow/, which the gate doesn't run.
+- That a process that was never fitted keeps its forecast for a given seed.
 - A million draws, and a chain of 10,000 groups, are run through the built package.
