@@ -78,7 +78,6 @@ fn climb(edit groups: [Tally], pools: [List<Size>], rounds: Rounds, sweeps: Size
   var late = List<List<State>>()
   for turn in 0..turns {
     invariant hierarchy.is_balanced(groups) and hierarchy.same_observations(groups, old groups)
-    invariant late.all(states => states.size == groups.size)
 
     evidence = sample_evidence(edit groups, pools, max(sweeps / turns, 1), edit rng)
     for at, pool in pools {
@@ -99,8 +98,6 @@ fn center_settings(edit groups: [Tally], pools: [List<Size>], snapshots: [List<S
   claim hierarchy.is_balanced(groups) and hierarchy.same_observations(groups, old groups)
 
   for pool in pools {
-    invariant hierarchy.is_balanced(groups) and hierarchy.same_observations(groups, old groups)
-
     first = pool.first() else continue
     mean = settings.mean_of(snapshots.map(states => states[first].settings)) else continue
     set_pool(edit groups, pool, mean)

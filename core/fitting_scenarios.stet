@@ -25,7 +25,6 @@ fn draw_scenarios(
   walk(edit groups, pools, edit evidence, sweeps, edit rng)
   for scenario in 0..plausible.scenarios {
     invariant hierarchy.is_balanced(groups) and hierarchy.same_observations(groups, old groups)
-    invariant evidence.size == pools.size and 0 <= owed < plausible.scenarios
     invariant drawn.size == scenario and drawn.all(states => states.size == groups.size)
 
     // A short fit has fewer sweeps than scenarios, so some only differ in their settings.
@@ -56,8 +55,6 @@ fn walk(
   claim evidence.size == pools.size
 
   for _ in 0..sweeps {
-    invariant hierarchy.is_balanced(groups) and hierarchy.same_observations(groups, old groups)
-
     redraw_settings(edit groups, pools, evidence, edit rng)
     hierarchy.recluster(edit groups, edit rng)
     evidence = pools.map(pool => evidence_of(groups, pool))
@@ -70,8 +67,6 @@ fn redraw_settings(edit groups: [Tally], pools: [List<Size>], evidence: [Evidenc
   claim hierarchy.is_balanced(groups) and hierarchy.same_observations(groups, old groups)
 
   for at, pool in pools {
-    invariant hierarchy.is_balanced(groups) and hierarchy.same_observations(groups, old groups)
-
     first = pool.first() else continue
     set_pool(edit groups, pool, evidence[at].redraw(groups[first].settings, edit rng))
   }

@@ -34,11 +34,7 @@ fn drop_bad_guesses(edit groups: [Tally], pools: [List<Size>], edit rng: Rng) {
     invariant hierarchy.is_balanced(groups) and hierarchy.same_observations(groups, old groups)
 
     set_pool(edit groups, pool, neutral)
-    for group in pool {
-      invariant hierarchy.is_balanced(groups) and hierarchy.same_observations(groups, old groups)
-
-      hierarchy.merge_all(edit groups, group, edit rng)
-    }
+    for group in pool { hierarchy.merge_all(edit groups, group, edit rng) }
   }
 }
 

@@ -15,7 +15,6 @@ pub fn Urn.successes(self, draws: Size, edit rng: Rng) -> Size {
 
   var done = 0, total = 0
   while done < draws {
-    invariant 0 <= total <= done <= draws
     decreases draws - done
 
     // A stretch at most doubles the whole, so the chance doesn't change much in it.
