@@ -4,8 +4,17 @@
 
 . test/user/steps.sh
 
+# A release only checks the calls that its program makes, so a new one has to be added there.
+makes_every_call() {
+  for call in $(sed -nE 's/^pub fn ([A-Za-z]+\.)?([a-z_0-9]+).*/\2/p' pitmanyor.stet); do
+    grep -q "\.$call(" test/user/every_call.stet || { echo "It doesn't call $call." && return 1; }
+  done
+}
+
+check "test/user/every_call.stet makes every call" makes_every_call
 awk '/^```/ { is_code = ($0 == "```stet"); next } is_code' README.md >"$work/example.stet"
 
 add_to_new_program
 check "README.md's example is released" releases "$work/example.stet"
+check "every call is released" releases "$package/test/user/every_call.stet" $every_call_input
 exit $failed

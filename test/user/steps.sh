@@ -4,6 +4,7 @@ package=$PWD
 work=$(mktemp -d) || exit 1
 trap 'rm -rf "$work"' EXIT
 failed=0
+every_call_input="0.5 2 0.95 4 50 3 100 20"
 
 # A user has none of this machine's proofs, and one of those could hide a failure.
 export STET_CACHE="$work/cache"
