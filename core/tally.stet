@@ -22,7 +22,7 @@ pub type Tally {
   pub settings: Settings,
   pub readonly observations: Int = 0,
   pub readonly uses: Size = 0,
-  pub readonly clusters: Int = 0,
+  pub readonly clusters: Size = 0,
   entries: Map<Category, Entry> = Map(),
   joined: Weights = Weights.new(),
   opened: Weights = Weights.new(),
