@@ -7,6 +7,8 @@
 
 pub module
 
+// A user's release proves the guards of Process's methods again, for their type of label, and can't
+// lean on our claims to do it. So what one needs has to come from a type, a `where` or a `require`.
 must only panic explicitly
 
 part laws
@@ -68,7 +70,7 @@ pub type Process<Label: Key + Owned + Copy> {
   labels: Labels<Label>,
   next_id: Int,
   spreads: Spreads = Map(),
-}
+} where groups.size > 0
   // Every group's counts add up to its observations plus the requests that its children passed up.
   claim hierarchy.is_balanced(@groups)
   claim every category: Category {

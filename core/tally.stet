@@ -55,7 +55,7 @@ pub fn Tally.observations_of(self, category: Category) -> Int {
   @entries.get(category)?.observations else 0
 }
 
-pub fn Tally.uses_of(self, category: Category) -> Int {
+pub fn Tally.uses_of(self, category: Category) -> Size {
   @entries.get(category)?.clusters.uses else 0
 }
 
@@ -82,7 +82,7 @@ pub fn Tally.joining_chance(self, category: Category) -> F64 {
 
 // Chooses a category for a draw that joins a cluster.
 pub fn Tally.choose(self, edit rng: Rng) -> Category {
-  require @uses > 0
+  proved require @uses > 0
   claim @has(result)
 
   @choose_by(F64(@uses - @clusters) / @settings.weight(@uses, @clusters), edit rng)
