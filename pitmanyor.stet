@@ -366,6 +366,7 @@ pub fn Process.observe(edit self, group: Group, label: Label, edit rng: Rng) -> 
   }
 
   category = @observe_new(group, edit rng)
+  prove @has(category)  // Without this, some types of label take a long search.
   @labels.set(category, label)
   category
 }

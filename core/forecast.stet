@@ -135,14 +135,7 @@ fn Run.answer_request(
       continue
     }
 
-    // A group that started empty has no weight, so nothing is ever chosen from it.
-    prove if start.uses == 0 { start.settings.weight(start.uses, start.clusters) == 0.0 }
-    prove if start.uses == 0 {
-      not start.settings.weight(start.uses, start.clusters) / weight > 0.0
-    }
-
-    if rng.chance(start.settings.weight(start.uses, start.clusters) / weight) {
-      prove start.uses > 0
+    if joins_old_cluster(start, weight, edit rng) {
       category = start.choose(edit rng)
       if not groups[group].has(category) { @borrowed.add(category) }
     }
@@ -151,6 +144,14 @@ fn Run.answer_request(
   }
 
   @fresh += 1
+}
+
+// Whether a draw joins a cluster that `start` had, given that it joins one of this weight in all.
+fn joins_old_cluster(start: Tally, weight: F64, edit rng: Rng) -> Bool {
+  // A group that started empty has no weight, so nothing is ever chosen from it.
+  claim if result { start.uses > 0 }
+
+  rng.chance(start.settings.weight(start.uses, start.clusters) / weight)
 }
 
 // No run's outcome is negative, or more than this.
