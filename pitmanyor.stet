@@ -7,8 +7,8 @@
 
 pub module
 
-// A user's release proves the guards of Process's methods again, for their type of label, and can't
-// lean on our claims to do it. So what one needs has to come from a type, a `where` or a `require`.
+// A user's release proves the guards of generic code again, for their type of label, and can't lean
+// on our claims to do it. So a guard that needs a claim belongs in a function that isn't generic.
 must only panic explicitly
 
 part laws
@@ -194,7 +194,7 @@ pub fn Process.categories(self, group: Group) -> List<Category> {
   }
 
   counted = @groups[group.index]
-  counted.categories().sorted_by(category => (-counted.uses_of(category), category.id))
+  counted.categories().sorted_by(category => counted.rank_of(category))
 }
 
 // A group's counts of one category, which are 0 if it doesn't use it.

@@ -55,13 +55,16 @@ pub fn Tally.observations_of(self, category: Category) -> Int {
   @entries.get(category)?.observations else 0
 }
 
-pub fn Tally.uses_of(self, category: Category) -> Size {
+pub fn Tally.uses_of(self, category: Category) -> Int {
   @entries.get(category)?.clusters.uses else 0
 }
 
 pub fn Tally.clusters_of(self, category: Category) -> Int {
   @entries.get(category)?.clusters.number else 0
 }
+
+// A key that sorts the most used first, and the oldest first among equals.
+pub fn Tally.rank_of(self, category: Category) -> (Int, Int) { (-@uses_of(category), category.id) }
 
 // Visits every category's clusters, a size at a time.
 pub fn Tally.each_bin(self, visit: fn(Bin)) {
