@@ -1,9 +1,7 @@
 # Notes
 
 ## Open questions about the spec
-- **Should `set_settings` narrow the error of the other groups?** It doesn't. They keep the error
-  that the fit found when all were unknown, and for a lone child that puts the mean 20% to 40% high.
-  The alternative is a way to hold some groups' settings fixed during a fit.
+None.
 
 ## Rules that must always hold
 1. Every group's counts add up to its direct observations plus the requests that its children passed
@@ -26,6 +24,8 @@
 11. After a fit to data that such a process made, a forecast's range from 0.05 to 0.95 holds the
     outcome about nine times in ten.
 12. Fitting and forecasting change no observation, label or identifier.
+13. I can add the package as README.md says, and release a program that uses any of its calls, with
+    any type of label. That needs no edit to the package, no special option and no proofs of mine.
 
 ## Other rules
 - A draw is a direct observation, and can be withdrawn like one.
@@ -38,6 +38,8 @@
 - A later fit carries on from an earlier one, unless the groups that share some settings have over
   twice the uses that it saw. Then their settings are a guess again, which may be dropped.
 - Settings that a fit leaves alone count as exact, even if an earlier fit chose them.
+- Giving one group its settings doesn't narrow the other groups' error. They keep what the fit found
+  when all were unknown.
 - A label that's observed again after its category disappeared gets a fresh category.
 - Withdrawing a label or a category that no group has is refused as `:unknown_category`, and one that
   only other groups observed as `:not_observed`.

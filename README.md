@@ -3,7 +3,7 @@ Draws from an open-ended set of categories, in which popular ones grow and new o
 
 A process is a tree of groups. A draw in a group either repeats one of its categories, or passes a request up to its parent, which answers with a draw of its own. The root answers a request by inventing a category, so all the groups share one supply.
 
-Add it to your program with `stet add path/to/this/folder local/pitmanyor`.
+Add it to your program with `stet add path/to/this/folder local/pitmanyor`. You needn't write any proofs to release that program. Stet proves some of the package's claims again by itself, so adding it takes about 40 seconds on four cores, and your first release about 10.
 
 ```stet
 import local/pitmanyor { Process, Settings, root }
@@ -135,7 +135,7 @@ These hold after every call that returns.
 - Running out of memory, or a count passing 2^56.
 - `fit` panics if its search has an empty range or ends on settings that aren't valid. That neither happens is only tested.
 
-Each proof is checked with Int or Text as the label's type.
+Each proof is checked with Int, Text or one small record as the label's type.
 
 ## What's only tested
 - The chances. Draws, observations, withdrawals and resampling are compared with the exact distribution of a plain model, for five draws on a tree of three levels. Over 60,000 draws, how often categories come is compared with `probability` and `novelty`.
@@ -147,3 +147,4 @@ Each proof is checked with Int or Text as the label's type.
 - That ranges hold after a fit. They're compared with real outcomes for a lone root, and for short fits of trees of two and three levels. Each group on the way to the root has to widen them by its own error. The full measurements are in slow/, which the gate doesn't run.
 - That a process that was never fitted keeps its forecast for a given seed.
 - A million draws, and a chain of 10,000 groups, are run through the built package.
+- That a new program can add the package, and be released. test/install.sh, which the gate runs, tries the example above, and a program that makes every call with Text for labels. slow/install.sh, which it doesn't run, tries the demo and eleven more types of label. Run that from this folder after changing pitmanyor.stet or core/labels.stet.
