@@ -121,11 +121,7 @@ fn Run.answer_request(
   claim have_grown(@ancestors, groups, answered + 1)
   claim @fresh >= old @fresh and @borrowed.size + @fresh <= old @borrowed.size + old @fresh + 1
 
-  for at, edit level in @ancestors {
-    invariant @ancestors.size == old @ancestors.size
-      and have_grown(@ancestors, groups, answered + 1)
-    invariant every later in at..@ancestors.size { @ancestors[later] == (old @ancestors)[later] }
-
+  for edit level in @ancestors {
     start = groups[level.group]
     opening_chance = start.settings.opening_chance(level.uses, level.clusters)
     weight = start.settings.weight(level.uses, level.clusters)
