@@ -2,11 +2,11 @@
 # Releases more programs than test/install.sh does, with labels of many types, and shows that the
 # package's own proofs still refuse a bad index. Run it from the package's folder.
 
-. test/user/steps.sh
+. user/steps.sh
 
 # with_label TYPE VALUE: releases every call with that type of label. VALUE makes one from `n`.
 with_label() {
-  grep -Ev '^(type Label|fn label_for)' "$package/test/user/every_call.stet" >"$work/labeled.stet"
+  grep -Ev '^(type Label|fn label_for)' "$package/user/every_call.stet" >"$work/labeled.stet"
   printf '\ntype Label %s\n\nfn label_for(n: Int) -> Label { %s }\n' "$1" "$2" >>"$work/labeled.stet"
   check "every call is released with type Label $1" releases "$work/labeled.stet" $every_call_input
 }
@@ -21,7 +21,7 @@ refuses_bad_index() {
 
 add_to_new_program
 check "the demo is released" releases "$package/demo/main.stet"
-check "a record is released as a label" releases "$package/test/user/record_label.stet"
+check "a record is released as a label" releases "$package/user/record_label.stet"
 with_label '= Int' 'n'
 with_label '= Bool' 'n == 0'
 with_label '= Text?' 'if n == 0 { none } else { "{n}" }'
