@@ -366,7 +366,10 @@ pub fn Process.observe(edit self, group: Group, label: Label, edit rng: Rng) -> 
   }
 
   category = @observe_new(group, edit rng)
-  prove @has(category)  // Without this, some types of label take a long search.
+
+  // Without these steps, some types of label take a long search.
+  prove @groups[group.index].has(category)
+  proof hierarchy.root_has_what_is_observed(@groups, category)
   @labels.set(category, label)
   category
 }
