@@ -19,13 +19,22 @@ None.
    two categories.
 8. A group's settings only change when I set them or fit them.
 9. The root makes exactly one request for each category.
-10. No call panics, unless I give it a group of another process, a fraction outside 0 to 1, a number
-    of draws outside 0 to 2^56, or fewer than one run or round, or it runs out of room.
-11. After a fit to data that such a process made, a forecast's range from 0.05 to 0.95 holds the
-    outcome about nine times in ten.
+10. No call panics, unless I give it a group of another process, a fraction outside 0 to 1, a
+    negative number of draws, target or limit, over 2^56 draws in all (counting every period up to
+    the limit), or fewer than one run or round, or it runs out of room.
+11. After a fit to data that such a process made, a range from 0.05 to 0.95 holds the outcome about
+    nine times in ten. That's so for one group's forecast, for a plan's, and for the periods that a
+    target takes.
 12. Fitting and forecasting change no observation, label or identifier.
 13. I can add the package as README.md says, and release a program that uses any of its calls, with
     any type of label. That needs no edit to the package, no special option and no proofs of mine.
+14. What a plan brings, and how long a target takes, agree with really making the plan's draws, in
+    any order. A category counts once, however many groups meet it.
+15. No run brings more new categories than there are planned draws in and below the counted group,
+    and no number of periods exceeds the limit.
+16. The chance of needing at most m periods is the chance that m times the plan brings at least the
+    target. Periods aren't rounded, and once the target is reached, a higher limit costs no more time.
+17. Plans with the same total for each group give the same answer, seed for seed.
 
 ## Other rules
 - A draw is a direct observation, and can be withdrawn like one.
@@ -34,7 +43,11 @@ None.
 - With child groups, `observe` is a guess that resampling or fitting corrects. There's no other way
   to seed.
 - A fit may use any method, and may vary with the seed, so long as the ranges hold.
-- If no fitted settings bear on a group, its default forecast is the exact one, seed for seed.
+- If no fitted settings bear on a forecast, a plan or a target, its default answer is the exact one,
+  seed for seed.
+- All of a plan's draws count toward the 2^56, even those outside the counted group. Only that total
+  is limited, so a plan with no draws may have any limit, and a limit of 0 any number of draws. A
+  target may be any size.
 - A later fit carries on from an earlier one, unless the groups that share some settings have over
   twice the uses that it saw. Then their settings are a guess again, which may be dropped.
 - Settings that a fit leaves alone count as exact, even if an earlier fit chose them.
