@@ -1,5 +1,7 @@
 // Counts the successes in a long run of draws, without visiting each one.
 
+part urn_trail
+
 import random { Rng }
 
 // A draw succeeds by a chance of weight / whole. Each adds 1 to the whole, and each success adds
@@ -42,12 +44,17 @@ fn Urn.after(self, draws: Int, successes: Int) -> Urn {
 fn Urn.leap(self, draws: Size, edit rng: Rng) -> Size {
   claim result <= draws
 
+  (mean, variance) = @moments(draws)
+  (mean + variance.sqrt() * rng.normal()).round().to_int_clamped(0, draws)
+}
+
+// The mean and the variance of the successes in a stretch of draws.
+fn Urn.moments(self, draws: Size) -> (F64, F64) {
   // The halves make this integral close to the sum over the draws.
   growth = (F64(draws) / (@whole + (@gain - 1.0) / 2.0)).log1p()
   exponent = @gain * growth
   mean = @weight * growth * if exponent == 0.0 { 1.0 } else { exponent.expm1() / exponent }
-  variance = mean * (1.0 - mean / F64(draws)) * exponent.exp()
-  (mean + variance.sqrt() * rng.normal()).round().to_int_clamped(0, draws)
+  (mean, mean * (1.0 - mean / F64(draws)) * exponent.exp())
 }
 
 // Counts successes exactly, where `chance` gives the next draw's from the draws and successes so
