@@ -19,6 +19,7 @@ import ./core/forecast
 import ./core/growth
 import ./core/hierarchy
 import ./core/labels { Labels }
+import ./core/plans { Line }
 import ./core/plausible { Spreads }
 import ./core/settings
 import ./core/tally { Tally, out_of_room }
@@ -421,6 +422,32 @@ pub fn Process.forecast(
     }
     :exact_settings => forecast.simulate_draws(@groups, group.index, draws, runs, edit rng)
   }
+}
+
+// Simulates how many categories `group` would gain from a plan, which lists groups with a number of
+// draws for each. Its children's requests count as its uses, so the root gains all the fresh ones.
+// It allows for the error in fitted settings as `forecast` does.
+// allow(slow-guard): it goes through the whole plan anyway.
+pub fn Process.forecast_plan(
+  self,
+  plan: [(Group, Int)],
+  group: Group,
+  edit rng: Rng,
+  runs: Runs = 1000,
+  assuming: Assuming = :plausible_settings,
+) -> Estimate {
+  require @has_group(group) and plan.all(((place, draws)) => @has_group(place) and draws >= 0)
+  require plans.fits(lines_of(plan), 1)
+
+  spreads = if assuming is :plausible_settings { @spreads } else { no_spreads }
+  forecast.simulate_plan(@groups, spreads, lines_of(plan), group.index, runs, edit rng)
+}
+
+// With these, every group's settings count as exact.
+const no_spreads: Spreads = Map()
+
+fn lines_of(plan: [(Group, Int)]) -> List<Line> {
+  plan.map(((group, draws)) => (group.index, draws))
 }
 
 // Redraws which uses were repeats and which were requests, and keeps every observation. `observe`

@@ -4,10 +4,12 @@
 // to categories that the group has met by then, so only a draw that joins what was there at the
 // start can find an old category that's new to the group.
 
-part forecast_scenarios
+part forecast_plans, forecast_scenarios
 
 import random { Rng }
+import ./future { Future }
 import ./hierarchy
+import ./plans { Branch, Line }
 import ./plausible { Scenario, Spreads, State }
 import ./tally { Category, Tally }
 import ./urn { Urn }

@@ -56,4 +56,9 @@ fn main() {
     exact = process.forecast(group, draws, edit rng, runs, assuming: :exact_settings)
     Console.print("{plausible.fresh.mean()} {exact.new_to_group.quantile(fraction)}")
   }
+
+  plan = process.all_groups().map(group => (group, draws))
+  for group in process.all_groups() {
+    Console.print("{process.forecast_plan(plan, group, edit rng, runs).quantile(fraction)}")
+  }
 }

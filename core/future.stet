@@ -1,0 +1,121 @@
+// One way that a plan could go, if it were repeated period after period. It can be asked what any
+// number of periods would bring, and its answers are those of a single run.
+
+import random { Rng }
+import ./hierarchy
+import ./plans { Branch }
+import ./plausible { Scenario, Spreads, State }
+import ./tally { Category, Tally }
+import ./urn { Trail, Urn }
+
+// `requests` has a trail for each of the branch's members. `lenders` starts with the counted
+// group's parent, and only goes as far up as a request has.
+pub type Future { scenario: Scenario, requests: List<Trail>, lenders: List<Lender> = [] }
+
+// An ancestor of the counted group. Its requests are shared out as in `forecast.share_out`.
+type Lender {
+  state: State,
+  // Of the requests that it gets, those that don't join a cluster that was there at the start.
+  to_new: Trail,
+  // Of those, the ones that open a cluster, and so are passed on.
+  opened: Trail,
+  // Of the others, the ones that choose an old cluster, and don't just follow an earlier request.
+  choices: Trail,
+  // The categories that were new to the counted group, each with the first choice that found it.
+  lent: Map<Category, Size> = Map(),
+  chosen: Size = 0,
+}
+
+// Takes one of the fit's scenarios. With no spreads, they're all the process as it stands.
+pub fn Future.new(groups: [Tally], spreads: Spreads, branch: Branch, edit rng: Rng) -> Future {
+  scenario: Scenario = rng.below(plausible.scenarios)
+  requests = branch.members.map(member => {
+    state = plausible.state_of(groups, spreads, member.group, scenario)
+    Trail.new(opening_urn(state))
+  })
+
+  Future { scenario, requests }
+}
+
+// How many categories the counted group would have gained after this many periods.
+pub fn Future.brings(
+  edit self,
+  groups: [Tally],
+  spreads: Spreads,
+  branch: Branch,
+  periods: Size,
+  edit rng: Rng,
+) -> Size {
+  counted = branch.members[0].group
+  var requests = @count_requests(branch, periods, edit rng), borrowed = Set<Category>()
+  var at = counted, level = 0
+  while requests > 0 {
+    at = groups[at].parent else break
+    if level == @lenders.size {
+      @lenders.push(Lender.new(plausible.state_of(groups, spreads, at, @scenario)))
+    }
+
+    requests =
+      @lenders[level].answer(groups[at], groups[counted], requests, edit borrowed, edit rng)
+    level += 1
+  }
+
+  // Whatever the root passed on was answered by a fresh category.
+  borrowed.size + requests
+}
+
+// How many requests the counted group would have passed up after this many periods.
+fn Future.count_requests(edit self, branch: Branch, periods: Size, edit rng: Rng) -> Size {
+  var uses = branch.members.map(member => member.draws * periods)
+  for at in reverse 1..uses.size {
+    uses[branch.members[at].parent] += @requests[at].successes(uses[at], edit rng)
+  }
+
+  @requests[0].successes(uses[0], edit rng)
+}
+
+// Its successes are the draws that open a cluster.
+fn opening_urn(state: State) -> Urn {
+  (discount, concentration) = (state.settings.discount, state.settings.concentration)
+  pull = concentration + discount * F64(state.clusters)
+  Urn { weight: pull, whole: concentration + F64(state.uses), gain: discount }
+}
+
+fn Lender.new(state: State) -> Lender {
+  opening = opening_urn(state)
+  old_weight = state.settings.weight(state.uses, state.clusters)
+  Lender {
+    state,
+    to_new: Trail.new(Urn { ..opening, gain: 1.0 }),
+    opened: Trail.new(Urn { ..opening, whole: opening.weight }),
+    choices: Trail.new(Urn { weight: old_weight, whole: old_weight, gain: 0.0 }),
+  }
+}
+
+// Adds what the run's first requests would borrow here, and returns how many are passed on.
+fn Lender.answer(
+  edit self,
+  own: Tally,
+  borrower: Tally,
+  requests: Size,
+  edit borrowed: Set<Category>,
+  edit rng: Rng,
+) -> Size {
+  if own.uses == 0 { return @opened.successes(requests, edit rng) }
+  to_new = @to_new.successes(requests, edit rng)
+  choices = @choices.successes(requests - to_new, edit rng)
+  joined_share =
+    F64(@state.uses - @state.clusters) / @state.settings.weight(@state.uses, @state.clusters)
+  while @chosen < choices {
+    category = own.choose_by(joined_share, edit rng)
+    if not borrower.has(category) { _ = @lent.get_or_insert(category, @chosen) }
+    @chosen += 1
+  }
+
+  for category, choice in @lent {
+    if choice >= choices { break }
+    borrowed.add(category)
+  }
+
+  @opened.successes(to_new, edit rng)
+}

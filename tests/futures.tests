@@ -1,0 +1,47 @@
+// Processes and comparisons that the tests of plans and of targets share.
+
+import pitmanyor { Group, Process, Settings, root }
+import random
+
+pub const case_runs = 100_000
+
+// The ticket's tree, in which Region and Idle are the root's children, and A and B are Region's.
+pub data Services { process: Process<Text>, region: Group, idle: Group, a: Group, b: Group }
+
+pub fn Services.new() -> Services {
+  usual = Settings.new(0.5, 1.0)
+  var rng = random.new(1), process = Process<Text>.new(usual)
+  for word in ["a", "a", "a", "b"] { process.observe(root, word, edit rng) }
+  (region, idle) = (process.add_group(root, usual), process.add_group(root, usual))
+  (a, b) = (process.add_group(region, usual), process.add_group(region, usual))
+  Services { process, region, idle, a, b }
+}
+
+// Four levels of groups that differ, and a plan with draws at every level. The last group is empty.
+pub fn mixed_tree(history: Int) -> (Process<Text>, List<(Group, Int)>) {
+  var rng = random.new(1), process = Process<Text>.new(Settings.new(0.4, 6.0))
+  for (parent, discount, concentration) in [
+    (0, 0.6, 3.0),
+    (0, 0.0, 8.0),
+    (1, 0.5, 4.0),
+    (3, 0.8, 9.0),
+    (1, 0.3, 20.0),
+    (3, 0.7, -0.2),
+  ] {
+    _ = process.add_group(process.all_groups()[parent], Settings.new(discount, concentration))
+  }
+
+  groups = process.all_groups()
+  for n in 0..history { _ = process.draw(groups[[0, 2, 4, 5, 5][n % 5]], edit rng) }
+  (process, [(4, 3), (0, 1), (6, 2), (2, 2), (1, 1), (5, 2)].map(((at, n)) => (groups[at], n)))
+}
+
+// Expects a simulation of as many runs as there are real outcomes to have their distribution. Two
+// such samples are this close in all but one of 10,000 tries.
+pub fn expect_quantiles(real: [Int], quantile: fn(F64) -> Int) {
+  sorted = real.sorted()
+  slack = (3.2 * F64(real.size).sqrt()).to_int() else panic("it's a small number")
+  for rank in slack..real.size - slack by 10 {
+    expect sorted[rank - slack] <= quantile(F64(rank) / F64(real.size)) <= sorted[rank + slack]
+  }
+}
