@@ -29,6 +29,7 @@ pub type InvalidSettings = settings.InvalidSettings
 pub type Category = tally.Category
 pub type Forecast = forecast.Forecast
 pub type Estimate = forecast.Estimate
+pub type Wait = forecast.Wait
 pub type Runs = forecast.Runs
 pub type Assuming = forecast.Assuming
 pub type Sharing = fitting.Sharing
@@ -441,6 +442,36 @@ pub fn Process.forecast_plan(
 
   spreads = if assuming is :plausible_settings { @spreads } else { no_spreads }
   forecast.simulate_plan(@groups, spreads, lines_of(plan), group.index, runs, edit rng)
+}
+
+// Simulates the fewest whole periods in which `group` would gain at least `target` categories, if
+// the plan's draws were made in each period. A run gives up after `limit` periods, and one that
+// reaches the target takes no longer for a higher limit.
+// allow(slow-guard): it goes through the whole plan anyway.
+pub fn Process.time_to_target(
+  self,
+  plan: [(Group, Int)],
+  group: Group,
+  target: Int,
+  limit: Int,
+  edit rng: Rng,
+  runs: Runs = 1000,
+  assuming: Assuming = :plausible_settings,
+) -> Wait {
+  require @has_group(group) and plan.all(((place, draws)) => @has_group(place) and draws >= 0)
+  require target >= 0 and limit >= 0 and plans.fits(lines_of(plan), limit)
+
+  spreads = if assuming is :plausible_settings { @spreads } else { no_spreads }
+  forecast.simulate_wait(
+    @groups,
+    spreads,
+    lines_of(plan),
+    group.index,
+    target,
+    limit,
+    runs,
+    edit rng,
+  )
 }
 
 // With these, every group's settings count as exact.

@@ -39,9 +39,12 @@ pub fn Estimate.quantile(self, fraction: F64) -> Int {
   require 0.0 <= fraction <= 1.0
   claim @sorted.has(result)
 
-  // If no earlier outcome is enough, the last one is.
-  last = @sorted.size - 1
-  @sorted[last.partition_point(at => F64(at + 1) / F64(@sorted.size) < fraction)]
+  @sorted[rank_of(fraction, @sorted.size)]
+}
+
+// Where a quantile is among this many sorted runs. If no earlier run is enough, the last one is.
+fn rank_of(fraction: F64, runs: Runs) -> Int {
+  (runs - 1).partition_point(at => F64(at + 1) / F64(runs) < fraction)
 }
 
 pub data Forecast {

@@ -63,3 +63,16 @@ fn expect_alike(first: Estimate, second: Estimate) {
     expect (a - b).abs() <= 200
   }
 }
+
+test "runs that didn't reach a target rank after all that did" {
+  wait = Wait { runs: 4, reached: [2, 7] }
+  expect [0.0, 0.25, 0.26, 0.5, 0.51, 1.0].map(fraction => wait.quantile(fraction))
+    == [2, 2, 7, 7, none, none]
+  expect wait.share_reached() == 0.5
+}
+
+test "the search finds the first period that's enough, if it's within the limit" {
+  (needed, limit) = (each(1..20), each(1..18))
+  expect first_period(limit, each(limit, 1 << 56), periods => periods >= needed)
+    == if needed <= limit { needed } else { none }
+}

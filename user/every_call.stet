@@ -60,5 +60,7 @@ fn main() {
   plan = process.all_groups().map(group => (group, draws))
   for group in process.all_groups() {
     Console.print("{process.forecast_plan(plan, group, edit rng, runs).quantile(fraction)}")
+    wait = process.time_to_target(plan, group, words, rounds, edit rng, runs)
+    Console.print("{wait.share_reached()} {wait.quantile(fraction) else -1}")
   }
 }
