@@ -1,7 +1,8 @@
 // Checks which settings a forecast takes as exact, and which it allows to be in error.
 
-import pitmanyor { Estimate, Group, Process, Settings, root }
+import pitmanyor { Assuming, Estimate, Group, Process, Settings, root }
 import random
+import ./futures { expect_quantiles, outcomes_of }
 import ./trials { Trial }
 
 // Returns a fitted process with 100 observations in each lowest group, and the first of those.
@@ -97,4 +98,62 @@ test "settings that a fit leaves alone are exact, even if an earlier one chose t
   expect allows_for_error(process, root)
   process.fit(edit rng)
   expect matches_exact(process, process, root)
+}
+
+// What a plan brings, and how long a target takes, each as a range from 0.05 to 0.95.
+fn plan_ranges(
+  process: Process<Int>,
+  plan: [(Group, Int)],
+  group: Group,
+  assuming: Assuming,
+) -> List<(Int, Int)> {
+  var rng = random.new(2)
+  limit = 1_000_000
+  repeated = plan.map(((place, draws)) => (place, 5000 * draws))
+  brought = process.forecast_plan(repeated, group, edit rng, 300, assuming)
+  wait = process.time_to_target(plan, group, brought.quantile(0.5), limit, edit rng, 300, assuming)
+  [
+    (brought.quantile(0.05), brought.quantile(0.95)),
+    (wait.quantile(0.05) else limit, wait.quantile(0.95) else limit),
+  ]
+}
+
+test "a plan and a target allow for the error above and below the counted group, and no other" {
+  var (process, town) = fitted([2, 2])
+  [_, region, other_region, _, idle_town, other_town, _] =
+    process.all_groups() else panic("there are two regions of two towns")
+  kept = process.all_groups()[each(0..7)]
+  for group in process.all_groups() {
+    if group != kept { process.set_settings(group, Settings.new(0.9, 100.0)) }
+  }
+
+  plan = [(town, 1), (idle_town, 0), (other_town, 1), (other_region, 1)]
+  usual = plan_ranges(process, plan, region, :plausible_settings)
+  exact = plan_ranges(process, plan, region, :exact_settings)
+  if [root, region, town].has(kept) {
+    for at, (low, high) in usual {
+      expect F64(high - low) > 1.3 * F64(exact[at].1 - exact[at].0)
+    }
+  } else {
+    expect usual == exact
+  }
+}
+
+test "taking a plan's settings as exact is the same as giving them again" {
+  (original, _) = fitted([3])
+  var process = copy original
+  for group in process.all_groups() { process.set_settings(group, process.settings(group)) }
+  plan = process.all_groups().map(group => (group, 1))
+  expect plan_ranges(process, plan, root, :plausible_settings)
+    == plan_ranges(original, plan, root, :exact_settings)
+}
+
+test "after a fit, a plan for one group agrees with its forecast" {
+  (process, town) = fitted([2, 2])
+  var rng = random.new(2)
+  forecast = process.forecast(town, 2000, edit rng, 2000)
+  for (group, single) in [(town, forecast.new_to_group), (root, forecast.fresh)] {
+    estimate = process.forecast_plan([(town, 2000)], group, edit rng, 2000)
+    expect_quantiles(outcomes_of(single, 2000), fraction => estimate.quantile(fraction))
+  }
 }

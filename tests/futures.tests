@@ -1,6 +1,6 @@
 // Processes and comparisons that the tests of plans and of targets share.
 
-import pitmanyor { Group, Process, Settings, root }
+import pitmanyor { Estimate, Group, Process, Settings, root }
 import random
 
 pub const case_runs = 100_000
@@ -44,4 +44,9 @@ pub fn expect_quantiles(real: [Int], quantile: fn(F64) -> Int) {
   for rank in slack..real.size - slack by 10 {
     expect sorted[rank - slack] <= quantile(F64(rank) / F64(real.size)) <= sorted[rank + slack]
   }
+}
+
+// Each run's outcome, in an estimate of this many.
+pub fn outcomes_of(estimate: Estimate, runs: Int) -> List<Int> {
+  List.filled_by(runs, at => estimate.quantile((F64(at) + 0.5) / F64(runs)))
 }

@@ -2,7 +2,7 @@
 
 import pitmanyor { Assuming, Estimate, Group, Process, Settings, root }
 import random
-import ./futures { Services, case_runs, expect_quantiles, mixed_tree }
+import ./futures { Services, case_runs, expect_quantiles, mixed_tree, outcomes_of }
 
 fn brings(
   process: Process<Text>,
@@ -88,10 +88,7 @@ test "a plan for one group agrees with its forecast, even where long stretches a
   forecast = process.forecast(town, 3000, edit rng, 1000)
   for (group, single) in [(town, forecast.new_to_group), (root, forecast.fresh)] {
     estimate = brings(process, [(town, 3000)], group, 1000)
-    expect_quantiles(
-      List.filled_by(1000, at => single.quantile((F64(at) + 0.5) / 1000.0)),
-      fraction => estimate.quantile(fraction),
-    )
+    expect_quantiles(outcomes_of(single, 1000), fraction => estimate.quantile(fraction))
   }
 }
 

@@ -1,6 +1,6 @@
 // Compares the ranges that are forecast after a fit with what really happens.
 
-import pitmanyor { Settings, Sharing }
+import pitmanyor { Settings, Sharing, root }
 import random
 import ./trials { Held, Trial }
 
@@ -43,4 +43,22 @@ test "so does a range in any tree, whatever made the data and however it's fitte
   }
 
   expect 78 <= held.new_to_group <= 98 and 78 <= held.fresh <= 98
+}
+
+test "so do the ranges of a plan and of a target, for all the groups together" {
+  set_time_limit(300s)
+  shape = each(1, 3)
+  var rng = random.new(shape), plans = 0, waits = 0
+  for _ in 0..100 {
+    var trial = Trial.usual()
+    _ = trial.seed(shapes[shape], 60, edit rng)
+    trial.process.fit(edit rng, :by_depth, rounds: 12)
+    (plan, period) = (trial.plan(600), trial.plan(10))
+    estimate = trial.process.forecast_plan(plan, root, edit rng, 300)
+    plans += Int(trial.holds_plan(estimate, plan, edit rng))
+    wait = trial.process.time_to_target(period, root, 15, 300, edit rng, 300)
+    waits += Int(trial.holds_wait(wait, period, 15, 300, edit rng))
+  }
+
+  expect 80 <= plans <= 98 and 80 <= waits <= 98
 }

@@ -1,6 +1,6 @@
 // Judges forecasts by what then happens. It's shared by ranges.tests and the measurements in slow/.
 
-import pitmanyor { Estimate, Forecast, Group, Process, Settings, root }
+import pitmanyor { Estimate, Forecast, Group, Process, Settings, Wait, root }
 import random { Rng }
 
 // A source that draws data, and a process of the same shape that's seeded with it.
@@ -52,6 +52,43 @@ pub fn Trial.judge(
   for _ in 0..draws { _ = @source.draw(group, edit rng) }
   held.new_to_group += Int(holds(forecast.new_to_group, @source.category_count(group) - in_group))
   held.fresh += Int(holds(forecast.fresh, @source.category_count(root) - in_all))
+}
+
+// A plan of this many draws in each group that was seeded.
+pub fn Trial.plan(self, draws: Int) -> List<(Group, Int)> {
+  seeded = @process.all_groups().filter(group => @process.totals(group).observations > 0)
+  seeded.map(group => (group, draws))
+}
+
+// Whether the range holds what a copy of the source really gains from the plan, in its root.
+pub fn Trial.holds_plan(self, estimate: Estimate, plan: [(Group, Int)], edit rng: Rng) -> Bool {
+  var future = copy @source
+  make_draws(edit future, plan, edit rng)
+  holds(estimate, future.category_count(root) - @source.category_count(root))
+}
+
+// The same for the periods that a target takes. Never reaching it ranks just above the limit.
+pub fn Trial.holds_wait(
+  self,
+  wait: Wait,
+  plan: [(Group, Int)],
+  target: Int,
+  limit: Int,
+  edit rng: Rng,
+) -> Bool {
+  var future = copy @source, periods = 0
+  while periods <= limit and future.category_count(root) - @source.category_count(root) < target {
+    make_draws(edit future, plan, edit rng)
+    periods += 1
+  }
+
+  (wait.quantile(0.05) else limit + 1) <= periods <= (wait.quantile(0.95) else limit + 1)
+}
+
+fn make_draws(edit process: Process<Int>, plan: [(Group, Int)], edit rng: Rng) {
+  for (group, draws) in plan {
+    for _ in 0..draws { _ = process.draw(group, edit rng) }
+  }
 }
 
 fn holds(estimate: Estimate, outcome: Int) -> Bool {
