@@ -3,6 +3,7 @@
 
 import pitmanyor { Category, Group, Process, Settings, root }
 import random { Rng }
+import ../tests/trials { Trial }
 
 const draws = 1_000_000
 
@@ -10,10 +11,12 @@ fn check(is_true: Bool, what: Str) {
   if not is_true { panic("expected that {what}") }
 }
 
-fn timed<E>(stage: Str, work: fn() fails E) fails E {
+fn timed<E>(stage: Str, work: fn() fails E) -> ignorable Duration fails E {
   start = Clock.monotonic()
   work()
-  Console.print("{stage}: {(Clock.monotonic() - start).ms()} ms")
+  taken = Clock.monotonic() - start
+  Console.print("{stage}: {taken.ms()} ms")
+  taken
 }
 
 fn check_totals(process: Process<Int>) {
@@ -63,6 +66,15 @@ fn wide_tree(edit rng: Rng) {
     check(process.forecast(towns[0], draws, edit rng, runs: 20).fresh.mean() > 0.0, "towns grow")
   })
 
+  timed("2^56 draws in 100 groups", () => {
+    periods = (1 << 56) / towns.size
+    plan = towns.map(town => (town, periods))
+    target = process.forecast_plan(plan, root, edit rng, runs: 20).quantile(0.0) / 2
+    period = towns.map(town => (town, 1))
+    wait = process.time_to_target(period, root, target, periods, edit rng, runs: 20)
+    check(target > 0 and wait.share_reached() == 1.0, "half of what a plan brings is reached")
+  })
+
   rng.shuffle(edit drawn)
   timed(
     "withdraw",
@@ -81,11 +93,40 @@ fn deep_chain(edit rng: Rng) {
     for _ in 0..1000 { _ = process.draw(leaf, edit rng) }
     check_totals(process)
     check(process.forecast(leaf, 1000, edit rng).fresh.mean() == 0.0, "nothing fresh comes")
+    plan = [(leaf, 1000)]
+    check(process.forecast_plan(plan, root, edit rng, 20).mean() == 0.0, "a plan brings nothing")
+    wait = process.time_to_target(plan, root, 1, 1000, edit rng, 20)
+    check(wait.share_reached() == 0.0, "a target isn't reached")
   })
+}
+
+fn eight_services(edit rng: Rng) {
+  var trial = Trial.usual()
+  _ = trial.seed([8], 20_000, edit rng)
+  trial.process.fit(edit rng, :by_depth)
+  process = trial.process
+
+  planning = timed(
+    "a plan, for nine groups",
+    () => for group in process.all_groups() {
+      check(process.forecast_plan(trial.plan(draws), group, edit rng).mean() > 0.0, "each grows")
+    },
+  )
+
+  var median = 0
+  waiting = timed("a target", () => {
+    wait = process.time_to_target(trial.plan(1), root, 200, 1_000_000_000_000, edit rng)
+    median = wait.quantile(0.5) else panic("the limit is far off")
+  })
+
+  check(planning < 10s and waiting < 10s, "each takes under 10 seconds")
+  brought = process.forecast_plan(trial.plan(median), root, edit rng).quantile(0.5)
+  check((brought - 200).abs() <= 5, "the median time brings about the target")
 }
 
 fn main() {
   var rng = random.new(1)
   wide_tree(edit rng)
   deep_chain(edit rng)
+  eight_services(edit rng)
 }
