@@ -439,6 +439,8 @@ pub fn Process.forecast_plan(
 ) -> Estimate {
   require @has_group(group) and plan.all(((place, draws)) => @has_group(place) and draws >= 0)
   require plans.fits(lines_of(plan), 1)
+  claim never panics
+  claim result.is_at_most(plans.draws_within(@groups, lines_of(plan), group.index))
 
   spreads = if assuming is :plausible_settings { @spreads } else { no_spreads }
   forecast.simulate_plan(@groups, spreads, lines_of(plan), group.index, runs, edit rng)
@@ -460,6 +462,9 @@ pub fn Process.time_to_target(
 ) -> Wait {
   require @has_group(group) and plan.all(((place, draws)) => @has_group(place) and draws >= 0)
   require target >= 0 and limit >= 0 and plans.fits(lines_of(plan), limit)
+  claim never panics
+  claim result.is_at_most(limit) and (target > 0 or result.is_always_zero())
+  claim result.leaves_time_for(target, plans.draws_within(@groups, lines_of(plan), group.index))
 
   spreads = if assuming is :plausible_settings { @spreads } else { no_spreads }
   forecast.simulate_wait(

@@ -70,9 +70,3 @@ test "runs that didn't reach a target rank after all that did" {
     == [2, 2, 7, 7, none, none]
   expect wait.share_reached() == 0.5
 }
-
-test "the search finds the first period that's enough, if it's within the limit" {
-  (needed, limit) = (each(1..20), each(1..18))
-  expect first_period(limit, each(limit, 1 << 56), periods => periods >= needed)
-    == if needed <= limit { needed } else { none }
-}

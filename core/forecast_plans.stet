@@ -12,6 +12,7 @@ pub fn Wait.share_reached(self) -> F64 { F64(@reached.size) / F64(@runs) }
 // the limit. Runs that didn't reach the target rank after all that did.
 pub fn Wait.quantile(self, fraction: F64) -> Int? {
   require 0.0 <= fraction <= 1.0
+  claim if result is some(periods) { @reached.has(periods) }
 
   @reached.get(rank_of(fraction, @runs))
 }
@@ -25,6 +26,8 @@ pub fn simulate_plan(
   edit rng: Rng,
 ) -> Estimate {
   proved require hierarchy.is_tree(groups) and group < groups.size
+  proved require plans.is_valid(plan, groups.size) and plans.total_of(plan) <= 1 << 56
+  claim result.is_at_most(plans.draws_within(groups, plan, group))
 
   branch = Branch.of(groups, plan, group)
   var outcomes = List<Int>()
@@ -47,6 +50,10 @@ pub fn simulate_wait(
   edit rng: Rng,
 ) -> Wait {
   proved require hierarchy.is_tree(groups) and group < groups.size
+  proved require plans.is_valid(plan, groups.size) and plans.total_of(plan) * limit <= 1 << 56
+  proved require target >= 0 and limit >= 0
+  claim result.is_at_most(limit) and (target > 0 or result.is_always_zero())
+  claim result.leaves_time_for(target, plans.draws_within(groups, plan, group))
 
   if target == 0 {
     var reached = List<Int>()
@@ -61,26 +68,22 @@ pub fn simulate_wait(
   var reached = List<Int>()
   for _ in 0..runs {
     var future = Future.new(groups, spreads, branch, edit rng)
-    periods = first_period(limit, (1 << 56) / branch.draws, periods => {
-      future.brings(groups, spreads, branch, periods, edit rng) >= target
-    })
-
+    periods = future.periods_until(groups, spreads, branch, target, limit, edit rng)
     if periods is some(needed) { reached.push(needed) }
   }
 
   Wait { runs, reached: reached.sorted() }
 }
 
-// The first period that's enough, if it's within the limit. This doubles its guess and then halves
-// the gap. It guesses up to `most` and not just to the limit, so that a run that reaches its target
-// takes the same steps under any limit.
-fn first_period(limit: Size, most: Size, is_enough: fn(Size) -> Bool) -> Size? {
-  var too_few = 0, guess = 1
-  while not is_enough(guess) {
-    if guess >= limit { return none }
-    (too_few, guess) = (guess, min(2 * guess, most))
-  }
+// No run's periods are negative, or more than this.
+pub spec fn Wait.is_at_most(self, limit: Int) -> Bool {
+  every periods in @reached { 0 <= periods <= limit }
+}
 
-  periods = too_few + 1 + (guess - too_few - 1).partition_point(n => not is_enough(too_few + 1 + n))
-  if periods <= limit { periods } else { none }
+// Every run reached its target, and took no periods.
+pub spec fn Wait.is_always_zero(self) -> Bool { @reached.size == @runs and @is_at_most(0) }
+
+// No run reached the target with fewer draws than that, where each period has this many.
+pub spec fn Wait.leaves_time_for(self, target: Int, draws: Int) -> Bool {
+  every periods in @reached { target <= draws * periods }
 }

@@ -10,7 +10,11 @@ import ./urn { Trail, Urn }
 
 // `requests` has a trail for each of the branch's members. `lenders` starts with the counted
 // group's parent, and only goes as far up as a request has.
-pub type Future { scenario: Scenario, requests: List<Trail>, lenders: List<Lender> = [] }
+pub type Future {
+  scenario: Scenario,
+  pub readonly requests: List<Trail>,
+  lenders: List<Lender> = [],
+}
 
 // An ancestor of the counted group. Its requests are shared out as in `forecast.share_out`.
 type Lender {
@@ -28,6 +32,9 @@ type Lender {
 
 // Takes one of the fit's scenarios. With no spreads, they're all the process as it stands.
 pub fn Future.new(groups: [Tally], spreads: Spreads, branch: Branch, edit rng: Rng) -> Future {
+  proved require branch.is_among(groups.size)
+  claim result.requests.size == branch.members.size
+
   scenario: Scenario = rng.below(plausible.scenarios)
   requests = branch.members.map(member => {
     state = plausible.state_of(groups, spreads, member.group, scenario)
@@ -46,10 +53,18 @@ pub fn Future.brings(
   periods: Size,
   edit rng: Rng,
 ) -> Size {
+  proved require hierarchy.is_tree(groups) and branch.is_among(groups.size)
+  proved require @requests.size == branch.members.size and branch.draws * periods <= 1 << 56
+  claim result <= branch.draws * periods and @requests.size == old @requests.size
+
   counted = branch.members[0].group
   var requests = @count_requests(branch, periods, edit rng), borrowed = Set<Category>()
   var at = counted, level = 0
   while requests > 0 {
+    invariant at < groups.size and 0 <= level <= @lenders.size
+    invariant borrowed.size + requests <= branch.draws * periods
+    decreases at
+
     at = groups[at].parent else break
     if level == @lenders.size {
       @lenders.push(Lender.new(plausible.state_of(groups, spreads, at, @scenario)))
@@ -64,10 +79,59 @@ pub fn Future.brings(
   borrowed.size + requests
 }
 
+// The fewest periods that bring the target, if they're within the limit. This doubles its guess and
+// then halves the gap. A guess may pass the limit, so that a run that reaches its target takes the
+// same steps under any limit.
+pub fn Future.periods_until(
+  edit self,
+  groups: [Tally],
+  spreads: Spreads,
+  branch: Branch,
+  target: Int,
+  limit: Int,
+  edit rng: Rng,
+) -> Size? {
+  proved require hierarchy.is_tree(groups) and branch.is_among(groups.size)
+  proved require @requests.size == branch.members.size and branch.draws * limit <= 1 << 56
+  proved require branch.draws >= 1 and limit >= 1
+  claim if result is some(periods) { periods <= limit and target <= branch.draws * periods }
+
+  most = (1 << 56) / branch.draws
+  var too_few = 0, enough = 1
+  while @brings(groups, spreads, branch, enough, edit rng) < target {
+    invariant 0 <= too_few < enough <= most and @requests.size == branch.members.size
+    decreases most - enough
+
+    if enough >= limit { return none }
+    (too_few, enough) = (enough, min(2 * enough, most))
+  }
+
+  while enough - too_few > 1 {
+    invariant 0 <= too_few < enough <= most and @requests.size == branch.members.size
+    invariant target <= branch.draws * enough
+    decreases enough - too_few
+
+    guess = too_few + (enough - too_few) / 2
+    if @brings(groups, spreads, branch, guess, edit rng) < target {
+      too_few = guess
+    } else {
+      enough = guess
+    }
+  }
+
+  if enough <= limit { enough } else { none }
+}
+
 // How many requests the counted group would have passed up after this many periods.
 fn Future.count_requests(edit self, branch: Branch, periods: Size, edit rng: Rng) -> Size {
+  proved require @requests.size == branch.members.size and branch.draws * periods <= 1 << 56
+  claim result <= branch.draws * periods and @requests.size == old @requests.size
+
   var uses = branch.members.map(member => member.draws * periods)
   for at in reverse 1..uses.size {
+    invariant uses.size == branch.members.size and @requests.size == uses.size
+    invariant uses.all(count => count >= 0) and uses[..at].sum() <= branch.draws * periods
+
     uses[branch.members[at].parent] += @requests[at].successes(uses[at], edit rng)
   }
 
@@ -101,6 +165,8 @@ fn Lender.answer(
   edit borrowed: Set<Category>,
   edit rng: Rng,
 ) -> Size {
+  claim borrowed.size + result <= old borrowed.size + requests
+
   if own.uses == 0 { return @opened.successes(requests, edit rng) }
   to_new = @to_new.successes(requests, edit rng)
   choices = @choices.successes(requests - to_new, edit rng)
@@ -112,9 +178,11 @@ fn Lender.answer(
     @chosen += 1
   }
 
-  for category, choice in @lent {
-    if choice >= choices { break }
-    borrowed.add(category)
+  for at in 0..min(@lent.size, choices) {
+    invariant borrowed.size <= old borrowed.size + at
+
+    if @lent.value_at(at) >= choices { break }
+    borrowed.add(@lent.key_at(at))
   }
 
   @opened.successes(to_new, edit rng)

@@ -20,9 +20,15 @@ pub type Branch { pub readonly members: List<Member>, pub readonly draws: Size }
 
 // Whether this many periods of a plan have at most 2^56 draws in all.
 pub fn fits(plan: [Line], periods: Int) -> Bool {
+  claim result
+    == (periods <= 0 or (plan.all(line => line.1 >= 0) and total_of(plan) * periods <= 1 << 56))
+
   if periods <= 0 { return true }
   var room = (1 << 56) / periods
-  for (_, draws) in plan {
+  for at, (_, draws) in plan {
+    invariant 0 <= room and room == (1 << 56) / periods - total_of(plan[..at])
+    invariant plan[..at].all(line => line.1 >= 0)
+
     if not 0 <= draws <= room { return false }
     room -= draws
   }
@@ -32,15 +38,25 @@ pub fn fits(plan: [Line], periods: Int) -> Bool {
 
 pub fn Branch.of(groups: [Tally], plan: [Line], counted: Size) -> Branch {
   proved require hierarchy.is_tree(groups) and counted < groups.size
+  proved require is_valid(plan, groups.size) and total_of(plan) <= 1 << 56
+  claim result.is_among(groups.size)
+  claim result.draws == draws_within(groups, plan, counted) and result.draws <= total_of(plan)
 
-  var is_within = List<Bool>()
+  var is_counted = List<Bool>()
   for index, group in groups {
-    is_within.push(index == counted or (group.parent is some(parent) and is_within[parent]))
+    invariant is_counted.size == index
+    invariant every at in 0..index { is_counted[at] == is_within(groups, at, counted) }
+
+    is_counted.push(index == counted or (group.parent is some(parent) and is_counted[parent]))
   }
 
   var planned = List.filled(groups.size, 0), total = 0
-  for (group, draws) in plan {
-    if not is_within[group] { continue }
+  for at, (group, draws) in plan {
+    invariant planned.size == groups.size and planned.sum() == total
+    invariant planned.all(own => 0 <= own <= total)
+    invariant total == draws_within(groups, plan[..at], counted) and total <= total_of(plan[..at])
+
+    if not is_counted[group] { continue }
     planned[group] += draws
     total += draws
   }
@@ -53,6 +69,11 @@ pub fn Branch.of(groups: [Tally], plan: [Line], counted: Size) -> Branch {
   var members: List<Member> = [Member { group: counted, draws: planned[counted], parent: 0 }]
   var positions = List.filled(groups.size, Size(0))
   for index in counted + 1..groups.size {
+    invariant members.size >= 1 and members.sum(member => member.draws) <= planned[..index].sum()
+    invariant members.all(member => member.group < groups.size)
+    invariant every at in 1..members.size { members[at].parent < at }
+    invariant positions.size == groups.size and positions.all(position => position < members.size)
+
     if is_reached[index] and groups[index].parent is some(parent) {
       positions[index] = members.size
       members.push(Member { group: index, draws: planned[index], parent: positions[parent] })
@@ -60,4 +81,31 @@ pub fn Branch.of(groups: [Tally], plan: [Line], counted: Size) -> Branch {
   }
 
   Branch { members, draws: total }
+}
+
+pub spec fn Branch.is_among(self, groups: Int) -> Bool {
+  every member in @members { member.group < groups }
+}
+
+// Each line names one of this many groups, and none has a negative number of draws.
+pub spec fn is_valid(plan: [Line], groups: Int) -> Bool {
+  every line in plan { line.0 < groups and line.1 >= 0 }
+}
+
+pub spec fn total_of(plan: [Line]) -> Int { plan.sum(line => line.1) }
+
+// The planned draws in and below a group.
+pub spec fn draws_within(groups: [Tally], plan: [Line], top: Int) -> Int {
+  plan.sum(line => if is_within(groups, line.0, top) { line.1 } else { 0 })
+}
+
+// Whether a group is `top`, or descends from it.
+pub spec fn is_within(groups: [Tally], group: Int, top: Int) -> Bool {
+  decreases max(group, 0)
+
+  group == top
+    or (0 <= group < groups.size
+      and groups[group].parent is some(parent)
+      and parent < group
+      and is_within(groups, parent, top))
 }

@@ -29,10 +29,18 @@ pub fn Trail.new(urn: Urn) -> Trail {
 pub fn Trail.successes(edit self, draws: Size, edit rng: Rng) -> Size {
   claim result <= draws
 
-  while @last().draws < draws { @extend(draws - @last().draws, edit rng) }
+  while @last().draws < draws {
+    decreases draws - @last().draws
+
+    @extend(draws - @last().draws, edit rng)
+  }
 
   var at = @marks.partition_point(mark => mark.draws < draws)
   while @marks[at].draws > draws {
+    invariant 0 <= at < @marks.size and draws <= @marks[at].draws
+    invariant at == 0 or @marks[at - 1].draws < draws
+    decreases @marks[at].draws - @marks[max(at - 1, 0)].draws
+
     (before, after) = (@marks[at - 1], @marks[at])
     gained = after.successes - before.successes
     if gained == 0 { return before.successes }
@@ -49,6 +57,9 @@ fn Trail.last(self) -> Mark { @marks[@marks.size - 1] }
 
 // Makes at least one more draw, and at most this many.
 fn Trail.extend(edit self, most: Size, edit rng: Rng) {
+  proved require 1 <= most and @last().draws + most <= 1 << 56
+  claim @last().draws > (old self).last().draws
+
   now = @urn.after(@last().draws, @last().successes)
   stretch = (stretch_share * now.whole).to_int_clamped(1, most)
 
@@ -69,6 +80,8 @@ fn Trail.extend(edit self, most: Size, edit rng: Rng) {
 }
 
 fn Trail.add(edit self, draws: Size, successes: Size) {
+  proved require 1 <= draws and successes <= draws and @last().draws + draws <= 1 << 56
+
   last = @last()
   @marks.push(Mark { draws: last.draws + draws, successes: last.successes + successes })
 }
@@ -80,6 +93,8 @@ fn Urn.chance_of_change(self, draws: Size, usual: Int) -> F64 {
 
 // The same as `leap`, with a term for the skew that a count has and a normal distribution lacks.
 fn Urn.skewed_leap(self, draws: Size, edit rng: Rng) -> Size {
+  claim result <= draws
+
   (mean, variance) = @moments(draws)
   normal = rng.normal()
   skew = (1.0 - 2.0 * mean / F64(draws)) * (normal * normal - 1.0) / 6.0
@@ -89,6 +104,9 @@ fn Urn.skewed_leap(self, draws: Size, edit rng: Rng) -> Size {
 // Decides how many of a leap's successes came in each half. The rarer kind of draw is shared out as
 // its means are. That's nearly evenly, so a normal distribution is close even for a few of them.
 fn Urn.halfway(self, before: Mark, after: Mark, edit rng: Rng) -> Mark {
+  proved require before.leads_to(after) and after.draws - before.draws >= 2
+  claim before.leads_to(result) and result.leads_to(after)
+
   (draws, successes) = (after.draws - before.draws, after.successes - before.successes)
   (half, failures) = (draws / 2, draws - successes)
   now = @after(before.draws, before.successes)

@@ -66,6 +66,14 @@ test "only the draws in all are limited, and not the target, the limit or a peri
   expect always_takes(wait_for(process, [(a, 1), (b, 1)], root, most, 1 << 55, 10), none)
 }
 
+test "the first period that's enough is found, if it's within the limit" {
+  // Every draw is fresh.
+  process = Process<Text>.new(Settings.new(0.0, 1e300))
+  (needed, limit) = (each(1..20), each(1..18))
+  wait = wait_for(process, [(root, 1)], root, needed, limit, 1)
+  expect always_takes(wait, if needed <= limit { needed } else { none })
+}
+
 test "periods aren't rounded, however huge the limit" {
   // Every draw is fresh.
   settings = Settings.new(0.0, 1e300)
