@@ -1,0 +1,57 @@
+// Checks which plans and targets are the caller's mistake, and so panic.
+
+import pitmanyor { Group, Settings, root }
+import random
+import sim
+import tasks
+import ./futures { Services }
+
+fn plan_panics(plan: [(Group, Int)], group: Group, runs: Int = 1) -> Bool {
+  sim.allow_panics(1)
+  process = Services.new().process
+  tasks.isolated(() => {
+    var rng = random.new(1)
+    _ = process.forecast_plan(plan, group, edit rng, runs)
+    false
+  }) catch _ {
+    true
+  }
+}
+
+fn target_panics(
+  plan: [(Group, Int)],
+  group: Group,
+  target: Int,
+  limit: Int,
+  runs: Int = 1,
+) -> Bool {
+  sim.allow_panics(1)
+  process = Services.new().process
+  tasks.isolated(() => {
+    var rng = random.new(1)
+    _ = process.time_to_target(plan, group, target, limit, edit rng, runs)
+    false
+  }) catch _ {
+    true
+  }
+}
+
+test "a stranger or a negative number is a mistake, even where it couldn't change the answer" {
+  var Services { process, a, idle, .. } = Services.new()
+  stranger = process.add_group(root, Settings.new(0.5, 1.0))
+  expect not plan_panics([(a, 1)], idle) and not target_panics([(a, 1)], idle, 0, 0)
+  expect plan_panics([], stranger) and target_panics([], stranger, 0, 0)
+  expect plan_panics([(stranger, 0)], idle) and target_panics([(stranger, 0)], idle, 0, 0)
+  expect plan_panics([(a, 2), (a, -1)], idle) and target_panics([(a, 2), (a, -1)], idle, 0, 0)
+  expect target_panics([], idle, -1, 0) and target_panics([], idle, 0, -1)
+  expect plan_panics([], idle, runs: 0) and target_panics([], idle, 0, 0, runs: 0)
+}
+
+test "so are over 2^56 draws, in all the groups and periods" {
+  Services { a, idle, .. } = Services.new()
+  (half, most) = (1 << 55, Int.max_value())
+  expect not plan_panics([(a, half), (idle, half)], a)
+  expect plan_panics([(a, half), (idle, half + 1)], a) and plan_panics([(a, most), (a, most)], a)
+  expect not target_panics([(a, 1), (idle, 1)], a, 1, half)
+  expect target_panics([(a, 1), (idle, 1)], a, 1, half + 1) and target_panics([(a, 2)], a, 0, most)
+}
