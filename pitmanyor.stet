@@ -19,7 +19,7 @@ import ./core/forecast
 import ./core/growth
 import ./core/hierarchy
 import ./core/labels { Labels }
-import ./core/plans { Line }
+import ./core/plans { Line, mistaken }
 import ./core/plausible { Spreads }
 import ./core/settings
 import ./core/tally { Tally, out_of_room }
@@ -428,7 +428,6 @@ pub fn Process.forecast(
 // Simulates how many categories `group` would gain from a plan, which lists groups with a number of
 // draws for each. Its children's requests count as its uses, so the root gains all the fresh ones.
 // It allows for the error in fitted settings as `forecast` does.
-// allow(slow-guard): it goes through the whole plan anyway.
 pub fn Process.forecast_plan(
   self,
   plan: [(Group, Int)],
@@ -437,19 +436,20 @@ pub fn Process.forecast_plan(
   runs: Runs = 1000,
   assuming: Assuming = :plausible_settings,
 ) -> Estimate {
-  require @has_group(group) and plan.all(((place, draws)) => @has_group(place) and draws >= 0)
-  require plans.fits(lines_of(plan), 1)
-  claim never panics
+  require @has_group(group)
+  claim never panics except [mistaken]
+  claim if plans.fits(lines_of(plan), @groups.size, 1) { mistaken never called }
   claim result.is_at_most(plans.draws_within(@groups, lines_of(plan), group.index))
 
+  lines = lines_of(plan)
+  if not plans.fits(lines, @groups.size, 1) { mistaken() }
   spreads = if assuming is :plausible_settings { @spreads } else { no_spreads }
-  forecast.simulate_plan(@groups, spreads, lines_of(plan), group.index, runs, edit rng)
+  forecast.simulate_plan(@groups, spreads, lines, group.index, runs, edit rng)
 }
 
 // Simulates the fewest whole periods in which `group` would gain at least `target` categories, if
 // the plan's draws were made in each period. A run gives up after `limit` periods, and one that
 // reaches the target takes no longer for a higher limit.
-// allow(slow-guard): it goes through the whole plan anyway.
 pub fn Process.time_to_target(
   self,
   plan: [(Group, Int)],
@@ -460,23 +460,16 @@ pub fn Process.time_to_target(
   runs: Runs = 1000,
   assuming: Assuming = :plausible_settings,
 ) -> Wait {
-  require @has_group(group) and plan.all(((place, draws)) => @has_group(place) and draws >= 0)
-  require target >= 0 and limit >= 0 and plans.fits(lines_of(plan), limit)
-  claim never panics
+  require @has_group(group) and target >= 0 and limit >= 0
+  claim never panics except [mistaken]
+  claim if plans.fits(lines_of(plan), @groups.size, limit) { mistaken never called }
   claim result.is_at_most(limit) and (target > 0 or result.is_always_zero())
   claim result.leaves_time_for(target, plans.draws_within(@groups, lines_of(plan), group.index))
 
+  lines = lines_of(plan)
+  if not plans.fits(lines, @groups.size, limit) { mistaken() }
   spreads = if assuming is :plausible_settings { @spreads } else { no_spreads }
-  forecast.simulate_wait(
-    @groups,
-    spreads,
-    lines_of(plan),
-    group.index,
-    target,
-    limit,
-    runs,
-    edit rng,
-  )
+  forecast.simulate_wait(@groups, spreads, lines, group.index, target, limit, runs, edit rng)
 }
 
 // With these, every group's settings count as exact.

@@ -18,22 +18,27 @@ pub type Branch { pub readonly members: List<Member>, pub readonly draws: Size }
   claim @members.size >= 1 and @members.sum(member => member.draws) <= @draws
   claim every at in 1..@members.size { @members[at].parent < at }
 
-// Whether this many periods of a plan have at most 2^56 draws in all.
-pub fn fits(plan: [Line], periods: Int) -> Bool {
-  claim result
-    == (periods <= 0 or (plan.all(line => line.1 >= 0) and total_of(plan) * periods <= 1 << 56))
+// Whether a plan is one for this many groups, and has at most 2^56 draws in this many periods.
+pub fn fits(plan: [Line], groups: Size, periods: Int) -> Bool {
+  require periods >= 0
+  claim result == (is_valid(plan, groups) and total_of(plan) * periods <= 1 << 56)
 
-  if periods <= 0 { return true }
+  if not plan.all(((group, draws)) => group < groups and draws >= 0) { return false }
+  if periods == 0 { return true }
   var room = (1 << 56) / periods
   for at, (_, draws) in plan {
     invariant 0 <= room and room == (1 << 56) / periods - total_of(plan[..at])
-    invariant plan[..at].all(line => line.1 >= 0)
 
-    if not 0 <= draws <= room { return false }
+    if draws > room { return false }
     room -= draws
   }
 
   true
+}
+
+// A plan is checked by this, and not by a `require`, which would warn of its loop at a user's call.
+pub fn mistaken() -> never {
+  panic("a plan needs groups of this process, no negative draws, and at most 2^56 draws in all")
 }
 
 pub fn Branch.of(groups: [Tally], plan: [Line], counted: Size) -> Branch {

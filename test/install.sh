@@ -11,10 +11,14 @@ makes_every_call() {
   done
 }
 
+# An allow note in the package doesn't reach a user's calls.
+has_no_warning() { use_program "$1" && ! stet check 2>&1 | grep -E 'warning|error'; }
+
 check "user/every_call.stet makes every call" makes_every_call
 awk '/^```/ { is_code = ($0 == "```stet"); next } is_code' README.md >"$work/example.stet"
 
 add_to_new_program
+check "no call gets a warning" has_no_warning "$package/user/every_call.stet"
 check "README.md's example is released" releases "$work/example.stet"
 check "every call is released" releases "$package/user/every_call.stet" $every_call_input
 exit $failed

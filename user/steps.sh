@@ -28,9 +28,12 @@ add_to_new_program() {
   check "the package is added" stet add "$package" local/pitmanyor
 }
 
+# Makes FILE the program's main file.
+use_program() { sed 's#^import pitmanyor#import local/pitmanyor#' "$1" >src/main.stet; }
+
 # releases FILE ARG…: with FILE as the program, a release ships, and prints what a plain build does.
 releases() {
-  sed 's#^import pitmanyor#import local/pitmanyor#' "$1" >src/main.stet || return
+  use_program "$1" || return
   shift
   rm -rf proofs out tmp
   stet release && stet build || return
