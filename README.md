@@ -3,7 +3,7 @@ Draws from an open-ended set of categories, in which popular ones grow and new o
 
 A process is a tree of groups. A draw in a group either repeats one of its categories, or passes a request up to its parent, which answers with a draw of its own. The root answers a request by inventing a category, so all the groups share one supply.
 
-Add it to your program with `stet add path/to/this/folder local/pitmanyor`. You needn't write any proofs to release that program. Stet proves some of the package's claims again by itself, so adding it takes about 40 seconds on four cores, and your first release about 10.
+Add it to your program with `stet add path/to/this/folder local/pitmanyor`. You needn't write any proofs to release that program. Stet proves some of the package's claims again by itself, so adding it takes about 50 seconds on four cores, and your first release about 15.
 
 ```stet
 import local/pitmanyor { Process, Settings, root }
@@ -32,6 +32,15 @@ fn main() {
   fresh = words.forecast(hamlet, 100, edit rng).fresh
   Console.print("100 more words bring {fresh.quantile(0.05)} to {fresh.quantile(0.95)} new ones")
 
+  // For several groups, forecast a plan. Adding up their own forecasts counts shared words twice.
+  daily = [(hamlet, 100), (macbeth, 50)]
+  in_all = words.forecast_plan(daily, root, edit rng)
+  Console.print("A day's reading brings {in_all.quantile(0.05)} to {in_all.quantile(0.95)} in all")
+
+  wait = words.time_to_target(daily, root, target: 50, limit: 365, edit rng)
+  Console.print("The chance of 50 more within a year is {wait.share_reached()}")
+  if wait.quantile(0.5) is some(days) { Console.print("The median wait is {days} days") }
+
   next = words.draw(hamlet, edit rng)
   Console.print("The next is: {words.label(next) else "a new word"}")
 }
@@ -50,6 +59,8 @@ demo/main.stet is a longer example.
 | `probability(group, category)`, `novelty(group)` | The chance that the next draw is that category, or a fresh one. |
 | `fit(rng, sharing, rounds)` | Fits each group's settings, and returns `:settled` or `:unsettled`. Pass `:by_depth` to fit one set for each level, if the groups are small or many. |
 | `forecast(group, draws, rng, runs, assuming)` | Simulates how many categories would be `new_to_group`, and how many `fresh` to every group. Each has a `mean()` and a `quantile(fraction)`. It allows for the error in fitted settings, unless you pass `assuming: :exact_settings`. |
+| `forecast_plan(plan, group, rng, runs, assuming)` | Simulates how many categories a group would gain from draws in several groups. It has a `mean()` and a `quantile(fraction)`. See Plans and targets. |
+| `time_to_target(plan, group, target, limit, rng, runs, assuming)` | Simulates how many periods of a plan would bring a group at least `target` new categories. It has a `share_reached()`, and a `quantile(fraction)` that's none if it's not within the limit. |
 | `expected_new(draws)` | The exact mean number of fresh categories, for draws from the root. |
 | `resample(rng)` | Redraws which observations were requests, which brings a seeded process closer to the right chances. See Seeding. `fit` redraws them too. |
 | `counts(group, category)`, `totals(group)` | A group's `observations`, its `uses` (those plus its children's requests), and its own `requests`. |
@@ -109,10 +120,33 @@ This is how often the range from 0.05 to 0.95 held the outcome in 200 trials, wh
 - With little data, most misses are above the range. For three groups of 25, all 13 of 100 were.
 - Scenarios follow the size of the counts after a fit, but learn nothing from later data or from `set_settings`. When one of a lone child and its root was set to the truth, the range still held, but the mean was 20% to 40% high. Fit again after the data has changed much.
 
+## Plans and targets
+**Don't add up single groups' forecasts.** A category that several groups meet is fresh in each one's forecast, but only once in all. For eight groups of 20,000, with 200,000 more draws in each, the sum was 421 and the plan's forecast 321.
+
+A plan lists any groups, each with a number of draws. It may be empty, and a group that's listed twice gets both numbers. Plans with the same total for each group give the same answer, seed for seed.
+
+Both calls count the categories that one group doesn't use now, and would use after the draws. That group needn't be in the plan. Its children's requests are among its uses, so the root's number is the fresh categories in all. Only the draws in and below it make a difference, and with none it gains nothing.
+
+`time_to_target` repeats the plan in each period, and finds the fewest whole periods that bring at least the target. The last period of the limit counts, and a target of 0 takes 0 periods. Runs that don't reach the target rank after all that do, and a quantile among them is none. There's no mean, since it can be infinite. The limit may be huge, so long as all its periods have at most 2^56 draws.
+
+By default both allow for the error in the fitted settings of the counted group, its ancestors, and the groups below it that the draws would reach. This is how often the range from 0.05 to 0.95 held the root's outcome in 200 trials, after a fit by depth. The plan was ten times each child's observations. The target was 20, with 10 draws in each child for a period. slow/plans.stet prints this table, and the shortfalls under Forecasts apply here too.
+
+| Data | Plan | Target | Plan with `:exact_settings` | Target with `:exact_settings` |
+|-|-:|-:|-:|-:|
+| Three children of 100 | 180 | 188 | 102 | 147 |
+| Eight children of 1,000 | 185 | 171 | 142 | 174 |
+
 ## Speed
 A draw, an observation or a withdrawal took under a microsecond in a tree of 111 groups with ten million observations, and a round of `fit` took 5 seconds. A whole fit of five groups of 20,000 takes 3.5 seconds, and one of small groups up to a second for each set of settings. The scenarios take about 6 KB for each fitted group, and twice that during the fit.
 
 With exact settings, a forecast takes about 50 ns for each simulated request to the root, in each of its runs (1,000 by default). After a fit, it counts long stretches of requests by a normal approximation, so a longer forecast takes little more time.
+
+**A plan or a target** counts long stretches by a normal approximation too, whether or not anything was fitted. Its time depends on these:
+- The runs, times the groups that the draws reach, in and below the counted group and on its way to the root. Each takes up to about 100 µs in a run, which grows only with the logarithm of its draws. 1,000 runs of a million draws in each of 1,000 groups took 44 seconds.
+- For a group other than the root, how much its ancestors already hold. Each request that picks one of their old categories is simulated, and there can be several for each use that they have.
+- For a target, the logarithm of the periods that it takes, or of the limit in a run that doesn't reach it. A run that reaches it takes the same steps under any higher limit.
+
+With eight fitted groups of 20,000, a plan of a million draws in each took 0.9 seconds for the root and all eight together. A target of 200, with a limit of 10^12, took 0.2 seconds.
 
 ## What's proved
 These hold after every call that returns.
@@ -129,9 +163,10 @@ These hold after every call that returns.
 - `categories` lists each category that the group uses once, with the most used first, and the oldest first among equals.
 - The whole-number weights that a draw chooses by are in step with the counts, and looking up an offset finds the weight that covers it. Turning those into chances is only tested.
 - Each run of a forecast has between 0 and `draws` new categories. That it has the right number is only tested.
+- Each run of a plan brings between 0 and the planned draws in and below the counted group. A run that reaches a target takes between 0 periods and the limit, and those periods have at least the target's number of draws in and below that group. Every run takes 0 periods for a target of 0. Within those bounds, the answers are only tested.
 
-**Panics.** Drawing, observing, withdrawing, labeling, resampling and forecasting are proved not to panic. In the other calls, the package's own indexes and arithmetic are proved safe. That leaves these:
-- A group that isn't in the process, a quantile's fraction outside 0 to 1, `draws` outside 0 to 2^56, or `runs` or `rounds` below 1. Those are checked on every call.
+**Panics.** Drawing, observing, withdrawing, labeling, resampling and forecasting, for a group, a plan or a target, are proved not to panic. In the other calls, the package's own indexes and arithmetic are proved safe. That leaves these:
+- A group that isn't in the process, a quantile's fraction outside 0 to 1, a negative number of draws, `target` or `limit`, over 2^56 draws in all (counting every period up to the limit), or `runs` or `rounds` below 1. Those are checked on every call.
 - Running out of memory, or a count passing 2^56.
 - `fit` panics if its search has an empty range or ends on settings that aren't valid. That neither happens is only tested.
 
@@ -142,9 +177,10 @@ Each proof is checked with Int, Text or one small record as the label's type.
 - That 100 resamples bring a seeded process's chances to within 5% of the source's, on average. That's for two of a group's chances, in three groups of 20,000 observations that are seeded in four ways.
 - Which of the refusals a call gives. Generated runs of calls are compared with a plain list of observations, labels and settings.
 - Forecasts are compared with real draws, and `expected_new` with a step-by-step mean and with values worked out to 400 digits.
+- Plans and targets are compared with worked cases, with real draws in a tree of four levels, with `forecast`, and with each other. Other tests check that a plan's order and splits don't matter, that periods aren't rounded, that a higher limit takes no more random numbers, and which groups' error widens a range.
 - Fits are compared with a grid of other settings, and with the settings that made the data, in trees of one, two and three levels. For two small groups, they're compared with the nearest peak of the exact likelihood.
 - That a fit's start doesn't matter, for large groups and drawn guesses, and that a fit that's on its way says so. Its splits, merges and redrawn settings are compared with their exact distributions.
-- That ranges hold after a fit. They're compared with real outcomes for a lone root, and for short fits of trees of two and three levels. Each group on the way to the root has to widen them by its own error. The full measurements are in slow/, which the gate doesn't run.
+- That ranges hold after a fit. They're compared with real outcomes for a lone root, and for short fits of trees of two and three levels, where a plan's and a target's are too. Each group on the way to the root has to widen them by its own error. The full measurements are in slow/, which the gate doesn't run.
 - That a process that was never fitted keeps its forecast for a given seed.
-- A million draws, and a chain of 10,000 groups, are run through the built package.
+- A million draws, a chain of 10,000 groups, and a plan and a target of 2^56 draws are run through the built package.
 - That a new program can add the package, and be released. test/install.sh, which the gate runs, tries the example above, and a program that makes every call with Text for labels. slow/install.sh, which it doesn't run, tries the demo and eleven more types of label. Run that from this folder after changing pitmanyor.stet or core/labels.stet.
