@@ -1,5 +1,5 @@
 #!/bin/sh
-# Releases more programs than test/install.sh does, with labels of many types, and shows that the
+# Releases programs that use the package, with labels of many types, and shows that the
 # package's own proofs still refuse a bad index. Run it from the package's folder.
 
 . user/steps.sh
@@ -20,6 +20,8 @@ refuses_bad_index() {
 }
 
 add_to_new_program
+check "README.md's example is released" releases "$work/example.stet"
+check "every call is released" releases "$package/user/every_call.stet" $every_call_input
 check "the demo is released" releases "$package/demo/main.stet"
 check "a record is released as a label" releases "$package/user/record_label.stet"
 with_label '= Int' 'n'

@@ -1,6 +1,6 @@
 #!/bin/sh
-# Adds the package to a new program, and releases that, as a user does. The package's own proofs
-# don't show that either works, since both prove parts of it again, and know less when they do.
+# Adds the package to a new program, as a user does. The package's own proofs don't show that it
+# works, since it proves parts of them again, and knows less. slow/install.sh goes on to release.
 
 . user/steps.sh
 
@@ -15,10 +15,8 @@ makes_every_call() {
 has_no_warning() { use_program "$1" && ! stet check 2>&1 | grep -E 'warning|error'; }
 
 check "user/every_call.stet makes every call" makes_every_call
-awk '/^```/ { is_code = ($0 == "```stet"); next } is_code' README.md >"$work/example.stet"
 
 add_to_new_program
 check "no call gets a warning" has_no_warning "$package/user/every_call.stet"
-check "README.md's example is released" releases "$work/example.stet"
-check "every call is released" releases "$package/user/every_call.stet" $every_call_input
+check "nor does README.md's example" has_no_warning "$work/example.stet"
 exit $failed
