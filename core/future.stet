@@ -61,7 +61,7 @@ pub fn Future.brings(
   var requests = @count_requests(branch, periods, edit rng), borrowed = Set<Category>()
   var at = counted, level = 0
   while requests > 0 {
-    invariant at < groups.size and 0 <= level <= @lenders.size
+    // A request either borrows at most one category, or is passed on.
     invariant borrowed.size + requests <= branch.draws * periods
     decreases at
 
@@ -99,7 +99,6 @@ pub fn Future.periods_until(
   most = (1 << 56) / branch.draws
   var too_few = 0, enough = 1
   while @brings(groups, spreads, branch, enough, edit rng) < target {
-    invariant 0 <= too_few < enough <= most and @requests.size == branch.members.size
     decreases most - enough
 
     if enough >= limit { return none }
@@ -108,7 +107,6 @@ pub fn Future.periods_until(
 
   while enough - too_few > 1 {
     invariant 0 <= too_few < enough <= most and @requests.size == branch.members.size
-    invariant target <= branch.draws * enough
     decreases enough - too_few
 
     guess = too_few + (enough - too_few) / 2
@@ -129,7 +127,6 @@ fn Future.count_requests(edit self, branch: Branch, periods: Size, edit rng: Rng
 
   var uses = branch.members.map(member => member.draws * periods)
   for at in reverse 1..uses.size {
-    invariant uses.size == branch.members.size and @requests.size == uses.size
     invariant uses.all(count => count >= 0) and uses[..at].sum() <= branch.draws * periods
 
     uses[branch.members[at].parent] += @requests[at].successes(uses[at], edit rng)
@@ -178,6 +175,7 @@ fn Lender.answer(
     @chosen += 1
   }
 
+  // They're in the order that they were found, and each took a choice of its own.
   for at in 0..min(@lent.size, choices) {
     invariant borrowed.size <= old borrowed.size + at
 

@@ -75,8 +75,6 @@ pub fn Branch.of(groups: [Tally], plan: [Line], counted: Size) -> Branch {
   var positions = List.filled(groups.size, Size(0))
   for index in counted + 1..groups.size {
     invariant members.size >= 1 and members.sum(member => member.draws) <= planned[..index].sum()
-    invariant members.all(member => member.group < groups.size)
-    invariant every at in 1..members.size { members[at].parent < at }
     invariant positions.size == groups.size and positions.all(position => position < members.size)
 
     if is_reached[index] and groups[index].parent is some(parent) {

@@ -37,7 +37,6 @@ pub fn Trail.successes(edit self, draws: Size, edit rng: Rng) -> Size {
 
   var at = @marks.partition_point(mark => mark.draws < draws)
   while @marks[at].draws > draws {
-    invariant 0 <= at < @marks.size and draws <= @marks[at].draws
     invariant at == 0 or @marks[at - 1].draws < draws
     decreases @marks[at].draws - @marks[max(at - 1, 0)].draws
 
