@@ -142,7 +142,7 @@ A draw, an observation or a withdrawal took under a microsecond in a tree of 111
 With exact settings, a forecast takes about 50 ns for each simulated request to the root, in each of its runs (1,000 by default). After a fit, it counts long stretches of requests by a normal approximation, so a longer forecast takes little more time.
 
 **A plan or a target** counts long stretches by a normal approximation too, whether or not anything was fitted. Its time depends on these:
-- The runs, times the groups that the draws reach, in and below the counted group and on its way to the root. Each takes up to about 100 µs in a run, which grows only with the logarithm of its draws. 1,000 runs of a million draws in each of 1,000 groups took 44 seconds.
+- The runs, times the groups that the draws reach, in and below the counted group and on its way to the root. Each takes up to a few hundred microseconds in a run, which grows only with the logarithm of its draws. 1,000 runs of a million draws in each of 1,000 groups took 44 seconds.
 - For a group other than the root, how much its ancestors already hold. Each request that picks one of their old categories is simulated, and there can be several for each use that they have.
 - For a target, the logarithm of the periods that it takes, or of the limit in a run that doesn't reach it. A run that reaches it takes the same steps under any higher limit.
 
