@@ -1,7 +1,10 @@
 # Notes
 
 ## Open questions about the spec
-None.
+1. What should emptying do to a group whose children have observations? The ticket says that it then
+   lists no categories and has totals of 0, but also that other groups keep their observations. Those
+   children's requests are among its uses, by rule 1, so both can't hold. For now it loses only its
+   own observations, and keeps the requests. To bring it to 0, empty the groups below it too.
 
 ## Rules that must always hold
 1. Every group's counts add up to its direct observations plus the requests that its children passed
@@ -35,6 +38,11 @@ None.
 16. The chance of needing at most m periods is the chance that m times the plan brings at least the
     target. Periods aren't rounded, and once the target is reached, a higher limit costs no more time.
 17. Plans with the same total for each group give the same answer, seed for seed.
+18. Emptying a group takes back all of its own observations, and the number that I'm told is how many
+    it had. Unless a group below it has observations, it then lists no categories, and its totals
+    are 0.
+19. Emptying a group changes no other group's observations, and no group's settings. Forecasts still
+    allow for the error in those that were fitted.
 
 ## Other rules
 - A draw is a direct observation, and can be withdrawn like one.
@@ -49,7 +57,8 @@ None.
   is limited, so a plan with no draws may have any limit, and a limit of 0 any number of draws. A
   target may be any size.
 - A later fit carries on from an earlier one, unless the groups that share some settings have over
-  twice the uses that it saw. Then their settings are a guess again, which may be dropped.
+  twice the uses that it saw. Then their settings are a guess again, which may be dropped. A group
+  that's been emptied since counts as one that it never saw, like one that's just been added.
 - Settings that a fit leaves alone count as exact, even if an earlier fit chose them.
 - Giving one group its settings doesn't narrow the other groups' error. They keep what the fit found
   when all were unknown.
@@ -61,6 +70,8 @@ None.
 - A withdrawal takes back a request only if that use was the last in its cluster, which is chosen at
   random. So the parents' counts may not be what they were before the observation. It undoes a draw
   in distribution, if which draw to withdraw doesn't depend on how the draws came out.
+- Emptying a group leaves the requests above it as withdrawing each observation would, so it takes
+  random numbers. If the group has no observations of its own, it takes none, and changes nothing.
 - A fit leaves a group's settings alone if it and the groups below it have fewer than two
   observations in all, unless it shares them with a group that has more.
 - Groups can't be removed or moved.
