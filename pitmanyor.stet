@@ -393,6 +393,18 @@ pub fn Process.withdraw(edit self, group: Group, label: Label, edit rng: Rng) fa
   @withdraw_category(group, category, edit rng)
 }
 
+// Takes back all of a group's own observations and draws, and returns how many there were. The
+// group keeps its settings, and any requests that its children have passed up.
+pub fn Process.empty_group(edit self, group: Group, edit rng: Rng) -> ignorable Int {
+  require @has_group(group)
+
+  observations = @groups[group.index].observations
+  if observations == 0 { return 0 }
+  gone = hierarchy.remove_observations(edit @groups, group.index, edit rng)
+  for category in gone { @labels.remove(category) }
+  observations
+}
+
 // The mean number of fresh categories that this many more draws from the root would bring. It's
 // exact apart from rounding, and takes microseconds however far ahead it looks.
 pub fn Process.expected_new(self, draws: Size) -> F64 {

@@ -122,6 +122,7 @@ type Step =
   | withdraw(u8, u8)
   | observe_word(u8, Word)
   | withdraw_word(u8, Word)
+  | empty_group(u8)
   | set_label(u8, Word)
   | set_settings(u8, Settings)
   | resample
@@ -184,6 +185,12 @@ test "it agrees with a plain list of observations" (seed: u8, steps: List<Step>)
         } else {
           expect process.withdraw(group, word.name, edit rng) fails :not_observed
         }
+      }
+      :empty_group(pick) => {
+        group = picked(groups, pick)
+        expect process.empty_group(group, edit rng)
+          == observed.count(((place, _)) => place == group)
+        observed.retain(((place, _)) => place != group)
       }
       :set_label(which, word) => {
         category = picked(issued, which)

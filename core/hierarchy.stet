@@ -157,6 +157,23 @@ pub fn remove_use(
   }
 }
 
+// Removes all of a group's own observations, and returns the categories that disappeared.
+pub fn remove_observations(edit groups: [Tally], group: Size, edit rng: Rng) -> List<Category> {
+  proved require is_balanced(groups) and group < groups.size
+
+  // The last category is the quickest to remove, since no other has to move into its place.
+  var gone = List<Category>()
+  for category in reverse groups[group].categories() {
+    for _ in 0..groups[group].observations_of(category) {
+      remove_use(edit groups, group, category, :observation, edit rng)
+    }
+
+    if not groups[0].has(category) { gone.push(category) }
+  }
+
+  gone
+}
+
 // Redraws how each category's uses are split into clusters, by one sweep of Gibbs sampling. The
 // root is left out, since it always has one cluster for each category.
 pub fn resample(edit groups: [Tally], edit rng: Rng) {

@@ -48,7 +48,7 @@ fn outcome_of(process: Process<Text>, drawn: [Category]) -> Outcome {
   for category in drawn { _ = numbers.get_or_insert(category, numbers.size) }
   Outcome {
     pattern: drawn.map(category => numbers[category]),
-    requests: process.all_groups().map(group => process.totals(group).requests),
+    requests: process.all_groups()[..family.size].map(group => process.totals(group).requests),
   }
 }
 
@@ -82,6 +82,18 @@ test "draws that were withdrawn leave no trace" {
     drawn = groups.map(group => process.draw(group, edit rng))
     for at, group in groups { process.withdraw_category(group, extras[at], edit rng) }
     drawn
+  })
+}
+
+test "groups that were emptied leave no trace" {
+  expect_chances(exact_chances(), (edit process, groups, edit rng) => {
+    // The region is emptied while it has requests from its towns, and from one more child.
+    region = groups[4]
+    visitor = process.add_group(region, process.settings(region))
+    for group in [visitor, region, visitor, region, visitor] { _ = process.draw(group, edit rng) }
+    drawn = groups[..4].map(group => process.draw(group, edit rng))
+    for group in [region, visitor] { process.empty_group(group, edit rng) }
+    drawn + [process.draw(region, edit rng)]
   })
 }
 

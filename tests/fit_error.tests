@@ -78,6 +78,15 @@ test "observing, drawing, withdrawing and resampling don't make the settings exa
   expect allows_for_error(process, root)
 }
 
+test "an emptied group's forecasts still allow for its error, before and after it's used again" {
+  var (process, child) = fitted([3])
+  var rng = random.new(3)
+  process.set_settings(root, Settings.new(0.9, 100.0))
+  process.empty_group(child, edit rng)
+  for _ in 0..each(0, 100) { _ = process.draw(child, edit rng) }
+  expect allows_for_error(process, child, 10_000)
+}
+
 test "a child that's added after a fit shares the root's error, and no draws still bring nothing" {
   var (process, _) = fitted([])
   child = process.add_group(root, Settings.new(0.5, 1000.0))

@@ -1,4 +1,4 @@
-// Checks which plans and targets are the caller's mistake, and so panic.
+// Checks which plans, targets and groups to empty are the caller's mistake, and so panic.
 
 import pitmanyor { Group, Settings, root }
 import random
@@ -54,4 +54,21 @@ test "so are over 2^56 draws, in all the groups and periods" {
   expect plan_panics([(a, half), (idle, half + 1)], a) and plan_panics([(a, most), (a, most)], a)
   expect not target_panics([(a, 1), (idle, 1)], a, 1, half)
   expect target_panics([(a, 1), (idle, 1)], a, 1, half + 1) and target_panics([(a, 2)], a, 0, most)
+}
+
+fn emptying_panics(group: Group) -> Bool {
+  sim.allow_panics(1)
+  tasks.isolated(() => {
+    var rng = random.new(1), process = Services.new().process
+    process.empty_group(group, edit rng)
+    false
+  }) catch _ {
+    true
+  }
+}
+
+test "emptying a stranger is a mistake, and emptying any group of the process isn't" {
+  var process = Services.new().process
+  expect not process.all_groups().any(emptying_panics)
+  expect emptying_panics(process.add_group(root, Settings.new(0.5, 1.0)))
 }

@@ -63,4 +63,6 @@ fn main() {
     wait = process.time_to_target(plan, group, words, rounds, edit rng, runs)
     Console.print("{wait.share_reached()} {wait.quantile(fraction) else -1}")
   }
+
+  for group in process.all_groups() { Console.print("{process.empty_group(group, edit rng)}") }
 }
