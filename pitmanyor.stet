@@ -102,7 +102,8 @@ pub type Process<Label: Key + Owned + Copy> {
   // No other call changes a group's settings.
   claim every method except [set_settings, fit] { hierarchy.same_settings(@groups, old @groups) }
   // Nor does one change what forecasts know of their error.
-  claim every method except [set_settings, fit] { identical(@spreads, old @spreads) }
+  claim every method except [set_settings, fit] { plausible.same_scenarios(@spreads, old @spreads) }
+  claim every method except [set_settings, fit, empty_group] { identical(@spreads, old @spreads) }
   // Only `add_group` changes the tree of groups.
   claim every method except [add_group] {
     @groups.size == old @groups.size
@@ -394,7 +395,8 @@ pub fn Process.withdraw(edit self, group: Group, label: Label, edit rng: Rng) fa
 }
 
 // Takes back all of a group's own observations and draws, and returns how many there were. The
-// group keeps its settings, and any requests that its children have passed up.
+// group keeps any requests that its children have passed up. It keeps its settings too, but the
+// next fit takes them as a guess.
 pub fn Process.empty_group(edit self, group: Group, edit rng: Rng) -> ignorable Int {
   require @has_group(group)
 
@@ -402,6 +404,7 @@ pub fn Process.empty_group(edit self, group: Group, edit rng: Rng) -> ignorable 
   if observations == 0 { return 0 }
   gone = hierarchy.remove_observations(edit @groups, group.index, edit rng)
   for category in gone { @labels.remove(category) }
+  if edit @spreads.get(group.index) is some(spread) { spread.is_emptied = true }
   observations
 }
 

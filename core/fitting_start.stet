@@ -15,7 +15,10 @@ fn carries_on(groups: [Tally], earlier: Spreads, pool: [Size]) -> Bool {
 
   var seen = 0.0, uses = 0.0
   for group in pool {
-    if earlier.get(group) is some(spread) { seen += F64(spread.fitted.uses) }
+    if earlier.get(group) is some(spread) and not spread.is_emptied {
+      seen += F64(spread.fitted.uses)
+    }
+
     uses += F64(groups[group].uses)
   }
 

@@ -2,6 +2,7 @@
 
 import pitmanyor { Process, Settings, Sharing, root }
 import random { Rng }
+import ./trials { Trial }
 
 // The discount is anywhere, and often close to 1. The concentration is up to 10^12.
 fn wild_guess(edit rng: Rng) -> Settings {
@@ -31,4 +32,23 @@ test "from any guesses, a fit finds the growth that made the data" {
     expect 0.6 < process.novelty(group) / source.novelty(group) < 1.6
     expect 0.5 < F64(process.totals(group).requests) / F64(source.totals(group).requests) < 2.0
   }
+}
+
+test "settings that were fitted to the wrong text don't hold back a fit once its group is emptied" {
+  set_time_limit(120s)
+  var rng = random.new(each(1..=3)), trial = Trial.usual()
+  _ = trial.seed([2], 4000, edit rng)
+  var Trial { source, process, made_by, start } = trial
+  (origin, group) = (source.add_group(root, made_by), process.add_group(root, start))
+
+  // No word of the wrong text comes twice, so the fitted settings make each draw a request.
+  for n in 1..=4000 { process.observe(group, -n, edit rng) }
+  process.fit(edit rng, rounds: 10)
+  process.empty_group(group, edit rng)
+  for _ in 0..4000 {
+    process.observe(group, source.draw(origin, edit rng).id, edit rng)
+  }
+
+  process.fit(edit rng, rounds: 10)
+  expect 0.5 < F64(process.totals(group).requests) / F64(source.totals(origin).requests) < 2.0
 }
