@@ -75,6 +75,11 @@ fn wide_tree(edit rng: Rng) {
     check(target > 0 and wait.share_reached() == 1.0, "half of what a plan brings is reached")
   })
 
+  timed("empty", () => {
+    check(towns.sum(town => seeded.empty_group(town, edit rng)) == draws, "each is taken back")
+    check(seeded.category_count(root) == 0, "emptying leaves nothing")
+  })
+
   rng.shuffle(edit drawn)
   timed(
     "withdraw",
@@ -97,6 +102,8 @@ fn deep_chain(edit rng: Rng) {
     check(process.forecast_plan(plan, root, edit rng, 20).mean() == 0.0, "a plan brings nothing")
     wait = process.time_to_target(plan, root, 1, 1000, edit rng, 20)
     check(wait.share_reached() == 0.0, "a target isn't reached")
+    process.empty_group(leaf, edit rng)
+    check(process.totals(root).uses == 0, "emptying reaches the root")
   })
 }
 
@@ -124,9 +131,25 @@ fn eight_services(edit rng: Rng) {
   check((brought - 200).abs() <= 5, "the median time brings about the target")
 }
 
+// The second of these settings makes most draws fresh, which is the most work for each.
+fn one_of_two_children(edit rng: Rng) {
+  for settings in [Settings.new(0.5, 1.0), Settings.new(0.99, 1000.0)] {
+    var process = Process<Int>.new(settings), taken = 0
+    (busy, _) = (process.add_group(root, settings), process.add_group(root, settings))
+    for _ in 0..draws { _ = process.draw(busy, edit rng) }
+    emptying = timed("empty a group of {process.category_count(busy)} categories", () => {
+      taken = process.empty_group(busy, edit rng)
+    })
+
+    check(taken == draws and process.category_count(root) == 0, "every draw is taken back")
+    check(emptying < 2s, "it takes under 2 seconds")
+  }
+}
+
 fn main() {
   var rng = random.new(1)
   wide_tree(edit rng)
   deep_chain(edit rng)
   eight_services(edit rng)
+  one_of_two_children(edit rng)
 }
