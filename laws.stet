@@ -52,3 +52,17 @@ pub proof fn requests_are_among_uses(process: Process<Text>, group: Group, categ
 
   claim min(counts.uses, 1) <= counts.requests <= counts.uses
 }
+
+// A group with no observations, such as one that's been emptied, has nothing at all unless a child
+// has passed up a request.
+pub proof fn nothing_without_observations(process: Process<Text>, group: Group) {
+  require process.has_group(group) and process.totals(group).observations == 0
+  require every child in process.all_groups() {
+    process.parent(child) != group or process.totals(child).requests == 0
+  }
+
+  claim process.category_count(group) == 0
+  claim process.totals(group).uses == 0 and process.totals(group).requests == 0
+
+  hierarchy.empty_without_sources(process.groups, group.index)
+}

@@ -399,11 +399,24 @@ pub fn Process.withdraw(edit self, group: Group, label: Label, edit rng: Rng) fa
 // next fit takes them as a guess.
 pub fn Process.empty_group(edit self, group: Group, edit rng: Rng) -> ignorable Int {
   require @has_group(group)
+  claim never panics
+  claim result == (old self).totals(group).observations and @totals(group).observations == 0
+  claim every place: Group {
+    every category: Category {
+      if @has_group(place) {
+        @counts(place, category).observations
+          == if place == group { 0 } else { (old self).counts(place, category).observations }
+      }
+    }
+  }
+
+  claim @keeps_remaining_labels(old self)
+  claim if result == 0 { identical(self, old self) }
 
   observations = @groups[group.index].observations
   if observations == 0 { return 0 }
   gone = hierarchy.remove_observations(edit @groups, group.index, edit rng)
-  for category in gone { @labels.remove(category) }
+  @labels.remove_all(gone)
   if edit @spreads.get(group.index) is some(spread) { spread.is_emptied = true }
   observations
 }

@@ -10,6 +10,7 @@ pub type Change =
   | draw(Group)
   | observe(Group, Text)
   | withdraw(Group, Text)
+  | empty_group(Group)
   | set_label(Category, Text)
   | resample
   | fit
@@ -35,6 +36,7 @@ pub fn fresh_after_changes(
       :draw(place) => _ = process.draw(place, edit rng)
       :observe(place, label) => process.observe(place, label, edit rng)
       :withdraw(place, label) => process.withdraw(place, label, edit rng) catch _ { continue }
+      :empty_group(place) => process.empty_group(place, edit rng)
       :set_label(category, label) => process.set_label(category, label) catch _ { continue }
       :resample => process.resample(edit rng)
       :fit => process.fit(edit rng)

@@ -160,18 +160,58 @@ pub fn remove_use(
 // Removes all of a group's own observations, and returns the categories that disappeared.
 pub fn remove_observations(edit groups: [Tally], group: Size, edit rng: Rng) -> List<Category> {
   proved require is_balanced(groups) and group < groups.size
+  claim is_balanced(groups) and same_settings(groups, old groups)
+  claim same_observations_but(groups, old groups, group) and groups[group].observations == 0
+  claim every category: Category { groups[group].observations_of(category) == 0 }
+  claim every category: Category {
+    groups[0].has(category) == ((old groups)[0].has(category) and not result.has(category))
+  }
 
   // The last category is the quickest to remove, since no other has to move into its place.
+  categories = groups[group].categories()
   var gone = List<Category>()
-  for category in reverse groups[group].categories() {
-    for _ in 0..groups[group].observations_of(category) {
-      remove_use(edit groups, group, category, :observation, edit rng)
+  for at, category in reverse categories {
+    invariant is_balanced(groups) and same_settings(groups, old groups)
+    invariant same_observations_but(groups, old groups, group)
+    invariant every other: Category {
+      groups[group].observations_of(other) == 0 or categories[..at].has(other)
     }
 
+    invariant every other: Category {
+      groups[0].has(other) == ((old groups)[0].has(other) and not gone.has(other))
+    }
+
+    remove_observations_of(edit groups, group, category, edit rng)
     if not groups[0].has(category) { gone.push(category) }
   }
 
   gone
+}
+
+fn remove_observations_of(edit groups: [Tally], group: Size, category: Category, edit rng: Rng) {
+  proved require is_balanced(groups) and group < groups.size
+  spec had = (old groups)[group].observations_of(category)
+
+  claim is_balanced(groups) and same_settings(groups, old groups)
+  claim observations_differ(groups, old groups, group, category, -had)
+  claim every other: Category {
+    if groups[0].has(other) {
+      (old groups)[0].has(other)
+    } else {
+      other == category or not (old groups)[0].has(other)
+    }
+  }
+
+  for removed in 0..groups[group].observations_of(category) {
+    invariant is_balanced(groups) and same_settings(groups, old groups)
+    invariant observations_differ(groups, old groups, group, category, -removed)
+
+    remove_use(edit groups, group, category, :observation, edit rng)
+  }
+
+  proof same_observations_same_categories(groups, old groups, category)
+  proof root_has_what_is_observed(groups, category)
+  proof root_has_what_is_observed(old groups, category)
 }
 
 // Redraws how each category's uses are split into clusters, by one sweep of Gibbs sampling. The
@@ -265,6 +305,16 @@ pub spec fn observations_differ(
 // The groups and all their observations are as they were.
 pub spec fn same_observations(groups: [Tally], before: [Tally]) -> Bool {
   observations_differ(groups, before, 0, Category { id: 0 }, 0)
+}
+
+// The groups are as they were, and so are the observations of all but this one.
+pub spec fn same_observations_but(groups: [Tally], before: [Tally], group: Int) -> Bool {
+  groups.size == before.size and every index in 0..groups.size {
+    groups[index].parent == before[index].parent and every category: Category {
+      index == group
+        or groups[index].observations_of(category) == before[index].observations_of(category)
+    }
+  }
 }
 
 // The groups that there were before have the same settings.

@@ -69,6 +69,24 @@ pub proof fn same_observations_same_categories(
   }
 }
 
+// Every use is an observation or a child's request.
+pub proof fn empty_without_sources(groups: [Tally], index: Int) {
+  require is_balanced(groups) and 0 <= index < groups.size and groups[index].observations == 0
+  require every child in groups {
+    if child.parent is some(parent) and parent == index { child.clusters == 0 }
+  }
+
+  claim groups[index].category_count() == 0
+
+  if groups[index].category_count() > 0 {
+    spec category = groups[index].categories()[0]
+    prove groups[index].observations_of(category) == 0
+    prove every child in groups { child.clusters_of(category) <= child.clusters }
+    prove requests_to(groups, index, category) == 0
+    prove missing_requests(groups, index, category) == 0
+  }
+}
+
 proof fn use_reaches_root(groups: [Tally], index: Int, category: Category) {
   require is_balanced(groups) and 0 <= index < groups.size
   claim if groups[index].has(category) { groups[0].has(category) }

@@ -36,3 +36,25 @@ pub fn Labels.remove(edit self, category: Category) {
 
   if @by_category.swap_remove(category) is some(label) { @by_label.swap_remove(label) }
 }
+
+pub fn Labels.remove_all(edit self, categories: [Category]) {
+  claim every category: Category {
+    if categories.has(category) {
+      @label(category) is none
+    } else {
+      @label(category) == (old self).label(category)
+    }
+  }
+
+  for at, category in categories {
+    invariant every other: Category {
+      if categories[..at].has(other) {
+        @label(other) is none
+      } else {
+        @label(other) == (old self).label(other)
+      }
+    }
+
+    @remove(category)
+  }
+}
