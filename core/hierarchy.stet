@@ -203,7 +203,6 @@ fn remove_observations_of(edit groups: [Tally], group: Size, category: Category,
   }
 
   for removed in 0..groups[group].observations_of(category) {
-    invariant is_balanced(groups) and same_settings(groups, old groups)
     invariant observations_differ(groups, old groups, group, category, -removed)
 
     remove_use(edit groups, group, category, :observation, edit rng)

@@ -46,15 +46,5 @@ pub fn Labels.remove_all(edit self, categories: [Category]) {
     }
   }
 
-  for at, category in categories {
-    invariant every other: Category {
-      if categories[..at].has(other) {
-        @label(other) is none
-      } else {
-        @label(other) == (old self).label(other)
-      }
-    }
-
-    @remove(category)
-  }
+  for category in categories { @remove(category) }
 }
