@@ -183,4 +183,4 @@ Each proof is checked with Int, Text or one small record as the label's type.
 - That ranges hold after a fit. They're compared with real outcomes for a lone root, and for short fits of trees of two and three levels, where a plan's and a target's are too. Each group on the way to the root has to widen them by its own error. The full measurements are in slow/, which the gate doesn't run.
 - That a process that was never fitted keeps its forecast for a given seed.
 - A million draws, a chain of 10,000 groups, and a plan and a target of 2^56 draws are run through the built package.
-- That a new program can add the package, and be released. test/install.sh, which the gate runs, adds it, and checks the example above and a program that makes every call. Releasing takes too long for the gate, so slow/install.sh releases those and the demo, with twelve types of label. Run that from this folder after changing pitmanyor.stet or core/.
+- That a new program can add the package, and be released. test/install.sh, which the gate runs, adds it, and checks the example above and a program that makes every call. test/release.sh, which the gate also runs, releases that program. It reuses the machine's earlier proofs, so it takes a few seconds, or about a minute the first time. slow/install.sh starts without them, as a user does, and releases both programs and the demo, with twelve types of label. Run that from this folder after changing pitmanyor.stet or core/.

@@ -19,6 +19,7 @@ refuses_bad_index() {
   grep -q 'rejects 1 unproved guard.*second_uses' "$work/proved"
 }
 
+start_without_proofs
 add_to_new_program
 check "README.md's example is released" releases "$work/example.stet"
 check "every call is released" releases "$package/user/every_call.stet" $every_call_input

@@ -1,6 +1,6 @@
 #!/bin/sh
 # Adds the package to a new program, as a user does. The package's own proofs don't show that it
-# works, since it proves parts of them again, and knows less. slow/install.sh goes on to release.
+# works, since it proves parts of them again, and knows less. test/release.sh goes on to release.
 
 . user/steps.sh
 
@@ -16,6 +16,7 @@ has_no_warning() { use_program "$1" && ! stet check 2>&1 | grep -E 'warning|erro
 
 check "user/every_call.stet makes every call" makes_every_call
 
+start_without_proofs
 add_to_new_program
 check "no call gets a warning" has_no_warning "$package/user/every_call.stet"
 check "nor does README.md's example" has_no_warning "$work/example.stet"

@@ -7,7 +7,7 @@ failed=0
 every_call_input="0.5 2 0.95 4 50 3 100 20"
 
 # A user has none of this machine's proofs, and one of those could hide a failure.
-export STET_CACHE="$work/cache"
+start_without_proofs() { export STET_CACHE="$work/cache"; }
 
 awk '/^```/ { is_code = ($0 == "```stet"); next } is_code' README.md >"$work/example.stet"
 
