@@ -2,9 +2,9 @@
 
 ## Open questions about the spec
 1. What should emptying do to a group whose children have observations? The ticket says that it then
-   lists no categories and has totals of 0, but also that other groups keep their observations. Those
-   children's requests are among its uses, by rule 1, so both can't hold. For now it loses only its
-   own observations, and keeps the requests. To bring it to 0, empty the groups below it too.
+   lists no categories and has totals of 0, but also that other groups keep their observations.
+   Those children's requests are among its uses, by rule 1, so both can't hold. For now it loses
+   only its own observations, and keeps the requests. To bring it to 0, empty those below it too.
 
 ## Rules that must always hold
 1. Every group's counts add up to its direct observations plus the requests that its children passed
@@ -38,9 +38,9 @@
 16. The chance of needing at most m periods is the chance that m times the plan brings at least the
     target. Periods aren't rounded, and once the target is reached, a higher limit costs no more time.
 17. Plans with the same total for each group give the same answer, seed for seed.
-18. Emptying a group takes back all of its own observations, and the number that I'm told is how many
-    it had. Unless a group below it has observations, it then lists no categories, and its totals
-    are 0.
+18. Emptying a group takes back all of its own observations, and the number that I'm told is how
+    many it had. Unless a group below it has observations, it then lists no categories, and its
+    totals are 0.
 19. Emptying a group changes no other group's observations, and no group's settings. Forecasts still
     allow for the error in those that were fitted.
 

@@ -55,6 +55,7 @@ demo/main.stet is a longer example.
 | `draw(group, rng)` | Draws a category, and records it as an observation. |
 | `observe(group, label, rng)`, `withdraw(group, label, rng)` | Add an observation, or take one back. |
 | `observe_new`, `observe_category`, `withdraw_category` | The same by category, with no label. |
+| `empty_group(group, rng)` | Takes back all of a group's own observations and draws, and returns how many there were. See Emptying a group, for whether to resample after it. |
 | `find(label)`, `label(category)`, `set_label(category, label)` | Go between labels and categories. One that a draw invented has no label until you set it. |
 | `probability(group, category)`, `novelty(group)` | The chance that the next draw is that category, or a fresh one. |
 | `fit(rng, sharing, rounds)` | Fits each group's settings, and returns `:settled` or `:unsettled`. Pass `:by_depth` to fit one set for each level, if the groups are small or many. |
@@ -83,6 +84,13 @@ This is how far one group's `novelty` was from that of the process that drew the
 
 Shuffling isn't a cure: it left the chance of a word that only other groups have 16% too high. Larger groups settle more slowly. With 200,000 observations each, seeded word by word, `novelty` was still about 7% low after 100 resamples, and 3% after 300. Nothing tells you when resampling has settled, so watch a chance that you care about until it stops drifting.
 
+## Emptying a group
+`empty_group` leaves a group like one that's just been added, in the same place and with the same settings. A category that only it had observed disappears, and its label is free again. **A group whose children have observations keeps their requests,** so it still lists their categories. To bring its totals to 0, empty the groups below it too.
+
+**If the process was seeded and has child groups, resample about 100 times afterwards, or `fit`.** The other groups' requests were guessed while the old data was there. If you're loading new data into the group, once after that is enough. A lone root needs no resampling, and nor does a process that only draws.
+
+If the group's settings were fitted, forecasts still allow for their error, but the settings describe the old data until you fit again. That fit counts the group as one that it has never seen.
+
 ## Fits
 A fit searches for the settings with the highest likelihood, under a weak prior that counts for about three draws. It first walks at random among the settings and requests that could explain the data, and keeps 200 of those *scenarios* for forecasts. Then it climbs to a peak, which is what `settings` reports, and what draws, `probability`, `novelty` and `expected_new` use. For a lone root that peak is always the same, and with child groups it varies with the seed. A parent with a single child and no observations of its own is hard to tell apart from that child, so their settings vary most.
 
@@ -95,7 +103,7 @@ A fit searches for the settings with the highest likelihood, under a weak prior 
 
 **If a fit returns `:unsettled`, call it again,** with more rounds if that keeps happening. It carries on from where it ended. The check compares each set of groups' requests in the first and the second half of the scenarios, and objects if they're more than 1.5 standard deviations apart. A fit of just a few rounds is too short to tell, and is unsettled however often you repeat it, unless there are no requests to guess, as for a lone root.
 - **It can miss** a drift that's slow beside the noise, a better peak that the walk never came near, and one group's drift among many that share their settings. It doesn't say whether a Pitman-Yor process suits your data at all.
-- So if you replace a fitted process's data with quite different data, call `set_settings` on its groups. The next fit then takes them as a guess, and not as progress to carry on from.
+- So if you replace a fitted process's data with quite different data, call `set_settings` on its groups. The next fit then takes them as a guess, and not as progress to carry on from. An emptied group needs no such call.
 - It can object to a fit that's good, but whose walk was slow. Three groups of 20,000 from (0.8, 50), under (0.8, 100), were unsettled in 36 fits of 50, though their ranges held. With 400 rounds, all of 12 settled.
 - Groups that pass most of their draws up need many more rounds. Three of 20,000 from (0, 10000) were always unsettled after 100, and forecast twice the truth. They settled in 1,000.
 
@@ -139,6 +147,8 @@ By default both allow for the error in the fitted settings of the counted group,
 ## Speed
 A draw, an observation or a withdrawal took under a microsecond in a tree of 111 groups with ten million observations, and a round of `fit` took 5 seconds. A whole fit of five groups of 20,000 takes 3.5 seconds, and one of small groups up to a second for each set of settings. The scenarios take about 6 KB for each fitted group, and twice that during the fit.
 
+Emptying a group of a million draws took 30 ms, or 170 ms if nearly all were different. Listing its categories and withdrawing each observation took 1.3 to 2 times as long.
+
 With exact settings, a forecast takes about 50 ns for each simulated request to the root, in each of its runs (1,000 by default). After a fit, it counts long stretches of requests by a normal approximation, so a longer forecast takes little more time.
 
 **A plan or a target** counts long stretches by a normal approximation too, whether or not anything was fitted. Its time depends on these:
@@ -156,6 +166,7 @@ These hold after every call that returns.
 - A fresh category never takes the identifier of an earlier one, and one that has disappeared never comes back.
 - Only `add_group` changes the tree, and it adds just one group.
 - A draw, an observation or a withdrawal changes that group's observations of that category by one, and no others. Fitting and resampling change none, and no label or identifier. A forecast only reads the process.
+- Emptying a group returns the number of observations that it had, leaves it none, and changes no other group's. If it had none, the process doesn't change. A group with no observations, whose children have no requests, lists no categories and has totals of 0.
 - A withdrawal is refused exactly when the group has no such observation of its own, and a refused call changes nothing in the process.
 - A category keeps its label until it disappears, or `set_label` gives it another. `find` and `label` agree with each other.
 - Only `set_settings` and `fit` change a group's settings, and `set_settings` changes no other group's, and no counts.
@@ -165,7 +176,7 @@ These hold after every call that returns.
 - Each run of a forecast has between 0 and `draws` new categories. That it has the right number is only tested.
 - Each run of a plan brings between 0 and the planned draws in and below the counted group. A run that reaches a target takes between 0 periods and the limit, and those periods have at least the target's number of draws in and below that group. Every run takes 0 periods for a target of 0. Within those bounds, the answers are only tested.
 
-**Panics.** Drawing, observing, withdrawing, labeling, resampling and forecasting, for a group, a plan or a target, are proved not to panic. In the other calls, the package's own indexes and arithmetic are proved safe. That leaves these:
+**Panics.** Drawing, observing, withdrawing, emptying, labeling, resampling and forecasting, for a group, a plan or a target, are proved not to panic. In the other calls, the package's own indexes and arithmetic are proved safe. That leaves these:
 - A group that isn't in the process, a quantile's fraction outside 0 to 1, a negative number of draws, `target` or `limit`, over 2^56 draws in all (counting every period up to the limit), or `runs` or `rounds` below 1. Those are checked on every call.
 - Running out of memory, or a count passing 2^56.
 - `fit` panics if its search has an empty range or ends on settings that aren't valid. That neither happens is only tested.
@@ -173,14 +184,14 @@ These hold after every call that returns.
 Each proof is checked with Int, Text or one small record as the label's type.
 
 ## What's only tested
-- The chances. Draws, observations, withdrawals and resampling are compared with the exact distribution of a plain model, for five draws on a tree of three levels. Over 60,000 draws, how often categories come is compared with `probability` and `novelty`.
+- The chances. Draws, observations, withdrawals, emptying and resampling are compared with the exact distribution of a plain model, for five draws on a tree of three levels. Over 60,000 draws, how often categories come is compared with `probability` and `novelty`.
 - That 100 resamples bring a seeded process's chances to within 5% of the source's, on average. That's for two of a group's chances, in three groups of 20,000 observations that are seeded in four ways.
 - Which of the refusals a call gives. Generated runs of calls are compared with a plain list of observations, labels and settings.
 - Forecasts are compared with real draws, and `expected_new` with a step-by-step mean and with values worked out to 400 digits.
 - Plans and targets are compared with worked cases, with real draws in a tree of four levels, with `forecast`, and with each other. Other tests check that a plan's order and splits don't matter, that periods aren't rounded, that a higher limit takes no more random numbers, and which groups' error widens a range.
 - Fits are compared with a grid of other settings, and with the settings that made the data, in trees of one, two and three levels. For two small groups, they're compared with the nearest peak of the exact likelihood.
-- That a fit's start doesn't matter, for large groups and drawn guesses, and that a fit that's on its way says so. Its splits, merges and redrawn settings are compared with their exact distributions.
+- That a fit's start doesn't matter, for large groups and drawn guesses, or for a group that was fitted to the wrong text and emptied, and that a fit that's on its way says so. Its splits, merges and redrawn settings are compared with their exact distributions.
 - That ranges hold after a fit. They're compared with real outcomes for a lone root, and for short fits of trees of two and three levels, where a plan's and a target's are too. Each group on the way to the root has to widen them by its own error. The full measurements are in slow/, which the gate doesn't run.
 - That a process that was never fitted keeps its forecast for a given seed.
-- A million draws, a chain of 10,000 groups, and a plan and a target of 2^56 draws are run through the built package.
+- A million draws, a chain of 10,000 groups, and a plan and a target of 2^56 draws are run through the built package. Emptying a group of a million draws has to take under 2 seconds there.
 - That a new program can add the package, and be released. test/install.sh, which the gate runs, adds it, and checks the example above and a program that makes every call. test/release.sh, which the gate also runs, releases that program. It reuses the machine's earlier proofs, so it takes a few seconds, or about a minute the first time. slow/install.sh starts without them, as a user does, and releases both programs and the demo, with twelve types of label. Run that from this folder after changing pitmanyor.stet or core/.
