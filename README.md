@@ -159,29 +159,29 @@ With exact settings, a forecast takes about 50 ns for each simulated request to 
 With eight fitted groups of 20,000, a plan of a million draws in each took 0.9 seconds for the root and all eight together. A target of 200, with a limit of 10^12, took 0.2 seconds.
 
 ## What's proved
-These hold after every call that returns.
+These hold after every call that returns. They're rules about counts and limits. That the chances, fits and forecasts are right is only tested, and nothing is proved about how long a call takes.
 - For each category, a group's uses are its own observations plus the requests that its children passed up. Its totals are the sums of its counts.
 - The root has made exactly one request for each category. Any other group has made at least one for each category that it uses, and no more than its uses.
 - A category exists exactly while some group has an observation of it. Once it's gone, no group counts it and no label finds it.
 - A fresh category never takes the identifier of an earlier one, and one that has disappeared never comes back.
 - Only `add_group` changes the tree, and it adds just one group.
-- A draw, an observation or a withdrawal changes that group's observations of that category by one, and no others. Fitting and resampling change none, and no label or identifier. A forecast only reads the process.
-- Emptying a group returns the number of observations that it had, leaves it none, and changes no other group's. If it had none, the process doesn't change. A group with no observations, whose children have no requests, lists no categories and has totals of 0.
+- A draw, an observation or a withdrawal changes that group's observations of that category by one, and no others. Fitting and resampling keep every observation, label and identifier. A forecast changes nothing in the process.
+- Emptying a group takes back all of its own observations, returns how many there were, and keeps every other group's. If there were none, nothing changes. The group then lists no categories and has totals of 0, unless its children still have requests.
 - A withdrawal is refused exactly when the group has no such observation of its own, and a refused call changes nothing in the process.
 - A category keeps its label until it disappears, or `set_label` gives it another. `find` and `label` agree with each other.
 - Only `set_settings` and `fit` change a group's settings, and `set_settings` changes no other group's, and no counts.
-- Only `fit` gives a group scenarios. Only `fit` and `set_settings` change or drop them, and `set_settings` drops just that group's. What a forecast makes of them is only tested.
+- The scenarios that let a forecast allow for a fit's error come only from `fit`, and stay as they are until the next one. The exception is `set_settings`, which drops that one group's. The next fit may drop any group's, as it does for one that's still empty and shares its settings with no other.
 - `categories` lists each category that the group uses once, with the most used first, and the oldest first among equals.
-- The whole-number weights that a draw chooses by are in step with the counts, and looking up an offset finds the weight that covers it. Turning those into chances is only tested.
-- Each run of a forecast has between 0 and `draws` new categories. That it has the right number is only tested.
-- Each run of a plan brings between 0 and the planned draws in and below the counted group. A run that reaches a target takes between 0 periods and the limit, and those periods have at least the target's number of draws in and below that group. Every run takes 0 periods for a target of 0. Within those bounds, the answers are only tested.
+- The weights that a draw uses to pick among a group's categories always match its current counts.
+- Each run of a forecast brings between 0 and `draws` new categories. Each run of a plan brings between 0 and the planned draws in and below the counted group.
+- A run that reaches a target does so within the limit, and never with fewer draws in and below the counted group than the target. For a target of 0, every run takes 0 periods.
 
 **Panics.** Drawing, observing, withdrawing, emptying, labeling, resampling and forecasting, for a group, a plan or a target, are proved not to panic. In the other calls, the package's own indexes and arithmetic are proved safe. That leaves these:
 - A group that isn't in the process, a quantile's fraction outside 0 to 1, a negative number of draws, `target` or `limit`, over 2^56 draws in all (counting every period up to the limit), or `runs` or `rounds` below 1. Those are checked on every call.
 - Running out of memory, or a count passing 2^56.
 - `fit` panics if its search has an empty range or ends on settings that aren't valid. That neither happens is only tested.
 
-Each proof is checked with Int, Text or one small record as the label's type.
+These proofs are checked for labels of Int, Text or one small record, and not for every type of label.
 
 ## What's only tested
 - The chances. Draws, observations, withdrawals, emptying and resampling are compared with the exact distribution of a plain model, for five draws on a tree of three levels. Over 60,000 draws, how often categories come is compared with `probability` and `novelty`.
