@@ -76,3 +76,91 @@ README.md or NOTES.md names each of these, but they could hurt a user.
 - Emptying and refitting after other wrong texts, in trees of two and three levels. One text dealt
   out to three groups. Emptying a parent of a million draws, which took 29 ms.
 - test/release.sh, which passed, and took 60 s on its first run here.
+
+## 2027-01-09, second review, at 4273b57
+I looked where the review above didn't: groups that are added after a fit, many tiny groups, deep
+trees, and releases of other programs. I found three bugs, all in `fit`, and no lost data, wrong
+count or panic. I didn't try the two above again, and the code hasn't changed since. Unless others
+are given, the source's root has (0.5, 10) and its other groups (0.5, 5), the process starts with
+(0.5, 1), and runs and rounds are the defaults. Seeds count from `random.new(1)`.
+
+### Bugs
+**1. The first guess for a group that's added after a fit skews the next fit, which may say that it
+has settled.** A root has ten children with 5,000 observations each, and is fitted by depth. Add a
+child with the guess (0, 100000), give it 20,000 observations from the same source, and fit by
+depth again. Then forecast a plan of 200,000 draws in that child, counting that child.
+
+README.md says that a first guess doesn't decide the answer, and shows this very guess doing no
+harm. So the forecast should be near the source's own, as it is with another guess, or if there was
+no earlier fit. NOTES.md lets a later fit carry on from an earlier one, but no fit had seen this
+guess. These are for 24 seeds:
+
+| Earlier children | Earlier fit | The guess | Fits that settled | Mean forecast over the source's |
+|-|-|-|-:|-:|
+| Ten of 5,000 | yes | (0.5, 1) | 24 | 0.9 to 1.1 |
+| Ten of 5,000 | no | (0, 100000) | 24 | 0.9 to 1.2 |
+| Ten of 5,000 | yes | (0, 100000) | 5 | 1.4 to 2.9 |
+| Three of 20,000 | yes | (0.5, 1) | 22 | 0.9 to 1.3 |
+| Three of 20,000 | no | (0, 100000) | 22 | 0.8 to 1.1 |
+| Three of 20,000 | yes | (0, 100000) | 0 | 2.3 to 4.1 |
+
+The five that settled gave no warning. Their means were 1.4 to 1.9 times the source's, and their
+ranges reached over 600. Seed 2 gave a mean of 189 and a range of 86 to 626, where the source's
+were 108, and 93 to 124. With the guess (0.5, 1), it gave 103, and 84 to 122. The last row's fits
+recovered after two to five calls in all. Guesses of (0.5, 1000) and (0.9, 1) did no harm there.
+
+**2. After a settled fit of many tiny groups, a long forecast's range is often too low.** Give a
+root the children below, fit by depth, and forecast 1,000 draws in the first child. Then have the
+source make those draws. By NOTES.md's rule 11, the range of `new_to_group` from 0.05 to 0.95
+should hold the outcome about nine times in ten. If the data can't tell the settings apart, the
+range should be wider. Every one of these fits settled, and every miss was above the range.
+
+| Children | Their true settings | Range held | Mean forecast | Mean outcome | Mean fitted discount |
+|-|-|-:|-:|-:|-:|
+| 2,000 of 5 | (0.8, 50) | 134 of 200 | 119 | 139 | 0.09 |
+| The same, with 1,000 rounds | (0.8, 50) | 29 of 40 | 114 | 134 | 0.04 |
+| 50,000 of 2 | (0.5, 5) | 21 of 40 | 40 | 54 | 0.00 |
+
+README.md's nearest warning is for little data, where the range held 87 times in 100. Here there
+are 10,000 or 100,000 observations, and README.md recommends `:by_depth` for such groups. It takes
+a forecast far beyond a group's size: in the first row, one of 50 draws held in 182 of 200.
+
+**3. Fitting a deep tree of small groups takes minutes.** Make a chain in which each group is the
+child of the last, as for months that each build on the one before. The source's groups have
+(0.5, 500). README.md allows any depth, and says that a fit of small groups takes up to a second
+for each set of settings, which holds if they're all children of the root. `:by_depth` gives a chain
+no fewer sets. Other runs shared the machine, and filled it for the last minute or two of the 659 s.
+
+| Groups, and observations in each | README.md's time | As children of the root | As a chain |
+|-|-:|-:|-:|
+| 12 of 1,000 | 13 s | 9 s | 21 s |
+| 30 of 300 | 31 s | 20 s | 119 s |
+| 100 of 100 | 101 s | 61 s | 659 s |
+
+### Gaps for the owner to decide
+README.md or NOTES.md names each of these, but they could hurt a user.
+- **Settings that a fit leaves alone count as exact, and the fit says `:settled`.** With 5,000
+  children of one observation each, fitted by depth, the first guess decided the forecast for 1,000
+  draws. Its mean was 34 for 57, and its range held in 11 trials of 40.
+- **A fit that's been outgrown still shapes forecasts, and nothing warns of it.** Three children of
+  50 were fitted, given 5,000 more each, and resampled 100 times. In five of six trials the range
+  for 50,000 draws began at 15 or less, where the source's began at over 60.
+- **A plan or a target is slow for a small group beside a large one.** With (0.8, 100) everywhere,
+  one child made a million draws and another 1,000. A plan in the small one took 11 s for 10^6
+  draws, and 59 s for 10^8. Targets of those plans' medians took 15 s and 73 s.
+- **Groups that are samples of one source get low forecasts if they're fitted separately.** For
+  three of 1,000 from (0.5, 10^9), 96 fits of 100 settled, and the range for 10,000 draws held in
+  74 of those. By depth, 67 settled, and it held in 58.
+
+### What else I tried
+- Released user/every_call.stet with 19 more types of label, including Char, i128, Frozen, Box,
+  Group, Category, a recursive record and an array of 300. All passed.
+- Released programs with a generic wrapper and two types of label, a process in a shared type,
+  forecasts in parallel, `none` as a label, and just one call. All passed.
+- Ranges against real outcomes for lone roots with discounts from 0.05 to 0.99 and concentrations
+  from -0.4 to 10,000, a parent with observations of its own, an empty child, three levels, and
+  plans over thousands of tiny groups. They held 84% of the time or more.
+- Replacing one child's wrong text between two fits by depth, beside three or ten good ones. The
+  forecasts were near the source's.
+- 300 random runs that mixed draws, observations, emptying, `set_settings`, short fits and targets,
+  with settings from the smallest float to the largest. None panicked, and chances added up to 1.
