@@ -1,10 +1,10 @@
 # Notes
 
 ## Open questions about the spec
-1. What should emptying do to a group whose children have observations? The ticket says that it then
-   lists no categories and has totals of 0, but also that other groups keep their observations.
-   Those children's requests are among its uses, by rule 1, so both can't hold. For now it loses
-   only its own observations, and keeps the requests. To bring it to 0, empty those below it too.
+1. Does an observation that's added after a fit, and withdrawn again, still count toward that fit's
+   being out of date? The ticket counts what was "added", so for now it does. A fit of 50 is then out
+   of date after 26 more have come and gone, though the data is as it was. Taking data out never
+   makes a fit out of date unless some was added, even if most of what it saw is gone.
 
 ## Rules that must always hold
 1. Every group's counts add up to its direct observations plus the requests that its children passed
@@ -43,6 +43,10 @@
     totals are 0.
 19. Emptying a group changes no other group's observations, and no group's settings. Forecasts still
     allow for the error in those that were fitted.
+20. I'm told that a group's fit is out of date exactly when its settings are fitted ones, and the
+    observations and draws added in and below it since that fit outnumber half of the observations
+    in and below it now. Settings that I gave, or that a fit left alone, never are. Asking changes
+    nothing.
 
 ## Other rules
 - A draw is a direct observation, and can be withdrawn like one.
@@ -70,6 +74,7 @@
 - A withdrawal takes back a request only if that use was the last in its cluster, which is chosen at
   random. So the parents' counts may not be what they were before the observation. It undoes a draw
   in distribution, if which draw to withdraw doesn't depend on how the draws came out.
+- Emptying a group takes only its own observations, and keeps its children's requests.
 - Emptying a group leaves the requests above it as withdrawing each observation would, so it takes
   random numbers. If the group has no observations of its own, it takes none, and changes nothing.
 - A fit leaves a group's settings alone if it and the groups below it have fewer than two
