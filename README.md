@@ -59,6 +59,7 @@ demo/main.stet is a longer example.
 | `find(label)`, `label(category)`, `set_label(category, label)` | Go between labels and categories. One that a draw invented has no label until you set it. |
 | `probability(group, category)`, `novelty(group)` | The chance that the next draw is that category, or a fresh one. |
 | `fit(rng, sharing, rounds)` | Fits each group's settings, and returns `:settled` or `:unsettled`. Pass `:by_depth` to fit one set for each level, if the groups are small or many. |
+| `is_fit_out_of_date(group)` | Whether over half of the data in and below a fitted group has come since its fit. See When to fit again. |
 | `forecast(group, draws, rng, runs, assuming)` | Simulates how many categories would be `new_to_group`, and how many `fresh` to every group. Each has a `mean()` and a `quantile(fraction)`. It allows for the error in fitted settings, unless you pass `assuming: :exact_settings`. |
 | `forecast_plan(plan, group, rng, runs, assuming)` | Simulates how many categories a group would gain from draws in several groups. It has a `mean()` and a `quantile(fraction)`. See Plans and targets. |
 | `time_to_target(plan, group, target, limit, rng, runs, assuming)` | Simulates how many periods of a plan would bring a group at least `target` new categories. It has a `share_reached()`, and a `quantile(fraction)` that's none if it's not within the limit. |
@@ -72,7 +73,7 @@ Use a group or a category only with the process that it came from, or a later co
 ## Seeding
 An observation doesn't say whether it was a repeat or a request, so `observe` guesses from what came before it. Once there are child groups, those guesses skew the chances and the forecasts, even if the data is shuffled. So does data that has since been withdrawn.
 
-**After seeding child groups, call `resample` about 100 times, or `fit`,** which redraws the requests too. Do the same after withdrawing much of the data, or changing the settings that it was seeded under. A root that's alone needs none of this, and nor does a process that only draws.
+**After seeding child groups, call `resample` about 100 times, or `fit`,** which redraws the requests too. Do the same after withdrawing much of the data, or changing the settings that it was seeded under. A root that's alone needs none of this, and nor does a process that only draws. Resampling changes no settings, so it's no substitute for a new fit: see When to fit again.
 
 This is how far one group's `novelty` was from that of the process that drew the data. There were three groups of 20,000 observations, and each figure is the mean of six runs.
 
@@ -89,7 +90,7 @@ Shuffling isn't a cure: it left the chance of a word that only other groups have
 
 **If the process was seeded and has child groups, resample about 100 times afterwards, or `fit`.** The other groups' requests were guessed while the old data was there. If you're loading new data into the group, once after that is enough. A lone root needs no resampling, and nor does a process that only draws.
 
-If the group's settings were fitted, forecasts still allow for their error, but the settings describe the old data until you fit again. That fit counts the group as one that it has never seen.
+**If the settings were fitted, load the new data and then `fit`.** Resampling isn't enough, since the settings describe the old data until you fit again. Forecasts allow for their error as before. That fit counts the group as one that it has never seen.
 
 ## Fits
 A fit searches for the settings with the highest likelihood, under a weak prior that counts for about three draws. It first walks at random among the settings and requests that could explain the data, and keeps 200 of those *scenarios* for forecasts. Then it climbs to a peak, which is what `settings` reports, and what draws, `probability`, `novelty` and `expected_new` use. For a lone root that peak is always the same, and with child groups it varies with the seed. A parent with a single child and no observations of its own is hard to tell apart from that child, so their settings vary most.
@@ -106,6 +107,14 @@ A fit searches for the settings with the highest likelihood, under a weak prior 
 - So if you replace a fitted process's data with quite different data, call `set_settings` on its groups. The next fit then takes them as a guess, and not as progress to carry on from. An emptied group needs no such call.
 - It can object to a fit that's good, but whose walk was slow. Three groups of 20,000 from (0.8, 50), under (0.8, 100), were unsettled in 36 fits of 50, though their ranges held. With 400 rounds, all of 12 settled.
 - Groups that pass most of their draws up need many more rounds. Three of 20,000 from (0, 10000) were always unsettled after 100, and forecast twice the truth. They settled in 1,000.
+
+## When to fit again
+**After replacing or outgrowing fitted data, fit again, and don't just resample.** Settings only change when you set or fit them, so the old ones shape every draw and forecast until then. One group that was fitted to the wrong text, emptied, reloaded and resampled forecast 190,219 new categories, where 136 was right.
+
+`is_fit_out_of_date(group)` is true exactly when the group's settings are fitted ones, and the observations and draws added in and below it since that fit outnumber half of the observations there now. Settings that you gave, or that a fit left alone, are never out of date. Asking changes nothing, and takes time in proportion to the number of groups in the process.
+- What's been added counts even if it has since been taken back.
+- Taking data out doesn't make a fit out of date if nothing was added. So fit again after taking out data that was wrong, whatever this call says.
+- Each group gets its own answer, though a forecast uses its ancestors' settings too.
 
 ## Forecasts
 After a fit, each run of a forecast takes one of its scenarios, so the mean and the quantiles allow for the error in the group's settings and in its ancestors'. Settings that you gave count as exact until a fit replaces them, and so do those that a fit leaves alone. `set_settings` makes that one group's exact again.

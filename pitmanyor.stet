@@ -23,6 +23,7 @@ import ./core/plans { Line, mistaken }
 import ./core/plausible { Spreads }
 import ./core/settings
 import ./core/tally { Tally, out_of_room }
+import ./core/turnover { Turnover }
 
 pub type Settings = settings.Settings
 pub type InvalidSettings = settings.InvalidSettings
@@ -72,6 +73,7 @@ pub type Process<Label: Key + Owned + Copy> {
   labels: Labels<Label>,
   next_id: Int,
   spreads: Spreads = Map(),
+  turnover: Turnover = Turnover.new(),
 } where groups.size > 0
   // Every group's counts add up to its observations plus the requests that its children passed up.
   claim hierarchy.is_balanced(@groups)
@@ -246,6 +248,7 @@ pub fn Process.draw(edit self, group: Group, edit rng: Rng) -> Category {
   category = @groups[joins_at].choose(edit rng)
   proof hierarchy.root_has_what_is_observed(@groups, category)
   hierarchy.add_use(edit @groups, group.index, category, :observation, joins_at, edit rng)
+  @turnover.add(group.index)
   proof hierarchy.same_observations_same_categories(@groups, old @groups, category)
   prove @groups[group.index].has(category)
   category
@@ -274,6 +277,7 @@ fn Process.observe_known(edit self, group: Group, category: Category, edit rng: 
 
   joins_at = hierarchy.joining_group_for(@groups, group.index, category, edit rng)
   hierarchy.add_use(edit @groups, group.index, category, :observation, joins_at, edit rng)
+  @turnover.add(group.index)
   proof hierarchy.same_observations_same_categories(@groups, old @groups, category)
   prove @groups[group.index].has(category)
   proof hierarchy.root_has_what_is_observed(@groups, category)
@@ -288,6 +292,7 @@ pub fn Process.observe_new(edit self, group: Group, edit rng: Rng) -> Category {
 
   category = Category { id: @next_id }
   hierarchy.add_use(edit @groups, group.index, category, :observation, root.index, edit rng)
+  @turnover.add(group.index)
   proof hierarchy.same_observations_same_categories(@groups, old @groups, category)
   @next_id = @next_id.checked_add(1) else out_of_room()
   category
@@ -534,8 +539,17 @@ pub fn Process.fit(
   claim @next_id == old @next_id
 
   progress = fitting.fit(edit @groups, edit @spreads, sharing, rounds, edit rng)
+  @turnover = Turnover.new()
   proof hierarchy.same_observations_same_categories(@groups, old @groups, none)
   progress
+}
+
+// Whether a group's settings were fitted, and the observations and draws added in and below it
+// since then outnumber half of those that are there now. If so, fit again before you forecast.
+pub fn Process.is_fit_out_of_date(self, group: Group) -> Bool {
+  require @has_group(group)
+
+  @spreads.has(group.index) and @turnover.has_outgrown(@groups, group.index)
 }
 
 // The claims above are written in terms of these definitions.

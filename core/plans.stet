@@ -47,14 +47,7 @@ pub fn Branch.of(groups: [Tally], plan: [Line], counted: Size) -> Branch {
   claim result.is_among(groups.size)
   claim result.draws == draws_within(groups, plan, counted) and result.draws <= total_of(plan)
 
-  var is_counted = List<Bool>()
-  for index, group in groups {
-    invariant is_counted.size == index
-    invariant every at in 0..index { is_counted[at] == is_within(groups, at, counted) }
-
-    is_counted.push(index == counted or (group.parent is some(parent) and is_counted[parent]))
-  }
-
+  is_counted = mark_within(groups, counted)
   var planned = List.filled(groups.size, 0), total = 0
   for at, (group, draws) in plan {
     invariant planned.size == groups.size and planned.sum() == total
@@ -84,6 +77,23 @@ pub fn Branch.of(groups: [Tally], plan: [Line], counted: Size) -> Branch {
   }
 
   Branch { members, draws: total }
+}
+
+// For each group, whether it's `top` or descends from it.
+pub fn mark_within(groups: [Tally], top: Size) -> List<Bool> {
+  proved require hierarchy.is_tree(groups)
+  claim result.size == groups.size
+  claim every at in 0..groups.size { result[at] == is_within(groups, at, top) }
+
+  var marks = List<Bool>()
+  for index, group in groups {
+    invariant marks.size == index
+    invariant every at in 0..index { marks[at] == is_within(groups, at, top) }
+
+    marks.push(index == top or (group.parent is some(parent) and marks[parent]))
+  }
+
+  marks
 }
 
 pub spec fn Branch.is_among(self, groups: Int) -> Bool {

@@ -1,4 +1,4 @@
-// Checks which plans, targets and groups to empty are the caller's mistake, and so panic.
+// Checks which plans, targets and groups are the caller's mistake, and so panic.
 
 import pitmanyor { Group, Settings, root }
 import random
@@ -71,4 +71,15 @@ test "emptying a stranger is a mistake, and emptying any group of the process is
   var process = Services.new().process
   expect not process.all_groups().any(emptying_panics)
   expect emptying_panics(process.add_group(root, Settings.new(0.5, 1.0)))
+}
+
+fn asking_panics(group: Group) -> Bool {
+  sim.allow_panics(1)
+  tasks.isolated(() => Services.new().process.is_fit_out_of_date(group)) catch _ { true }
+}
+
+test "so is asking whether a stranger's fit is out of date" {
+  var process = Services.new().process
+  expect not process.all_groups().any(asking_panics)
+  expect asking_panics(process.add_group(root, Settings.new(0.5, 1.0)))
 }

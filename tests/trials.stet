@@ -27,13 +27,15 @@ pub fn Trial.seed(edit self, children: [Int], observations: Int, edit rng: Rng) 
     }))
   }
 
-  for group in lowest {
-    for _ in 0..observations {
-      @process.observe(group, @source.draw(group, edit rng).id, edit rng)
-    }
-  }
-
+  for group in lowest { @feed(group, observations, edit rng) }
   lowest[0]
+}
+
+// Has a group observe this many more of the source's draws.
+pub fn Trial.feed(edit self, group: Group, observations: Int, edit rng: Rng) {
+  for _ in 0..observations {
+    @process.observe(group, @source.draw(group, edit rng).id, edit rng)
+  }
 }
 
 // How many outcomes were within their range from 0.05 to 0.95.

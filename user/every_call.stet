@@ -23,6 +23,7 @@ fn describe(process: Process<Label>, group: Group) {
   Console.print("{process.has_group(group)} {process.parent(group) == root}")
   Console.print("{process.settings(group).discount} {process.novelty(group)}")
   Console.print("{process.category_count(group)} {process.totals(group)}")
+  Console.print("{process.is_fit_out_of_date(group)}")
   for category in process.categories(group) {
     is_found = process.label(category) is some(label) and process.find(label) == category
     Console.print("{process.has(category)} {is_found} {process.counts(group, category)}")

@@ -1,0 +1,33 @@
+// Counts the observations that have come into each group since the last fit.
+
+import ./hierarchy
+import ./plans
+import ./tally { Tally, out_of_room }
+
+// `added` stops at the last group that has had any.
+pub type Turnover { added: List<Size> = [] }
+
+pub fn Turnover.new() -> Turnover { Turnover {} }
+
+// A group's own observations and draws since the fit, with any that have been taken back.
+pub fn Turnover.added_to(self, group: Size) -> Size { @added.get(group) else 0 }
+
+pub fn Turnover.add(edit self, group: Size) {
+  @added.grow_to(group + 1, 0)
+  @added[group] = Size.of(@added[group] + 1) else out_of_room()
+}
+
+// Whether what's been added in and below a group outnumbers half of the observations there now.
+pub fn Turnover.has_outgrown(self, groups: [Tally], top: Size) -> Bool {
+  proved require hierarchy.is_tree(groups) and top < groups.size
+
+  is_counted = plans.mark_within(groups, top)
+  var added: i128 = 0, observations: i128 = 0
+  for index, group in groups {
+    if not is_counted[index] { continue }
+    added += @added_to(index)
+    observations += group.observations
+  }
+
+  2 * added > observations
+}
