@@ -62,3 +62,26 @@ test "so do the ranges of a plan and of a target, for all the groups together" {
 
   expect 80 <= plans <= 98 and 80 <= waits <= 98
 }
+
+// Children with any of these settings repeat their first draw once in twelve times, so their pairs
+// look the same. slow/tiny_groups.stet compares such ranges with real outcomes.
+test "after a fit of many pairs, long ranges allow for any source that could have made them" {
+  set_time_limit(120s)
+  var rng = random.new(each(1..=3)), trial = Trial.usual()
+  group = trial.seed([20_000], 2, edit rng)
+  var Trial { source, process, .. } = trial
+  process.fit(edit rng, :by_depth, rounds: 5)
+
+  forecast = process.forecast(group, 1000, edit rng).new_to_group
+  planned = process.forecast_plan([(group, 1000)], group, edit rng)
+  for (discount, concentration) in [(0.1, 9.8), (0.5, 5.0), (0.6, 3.8)] {
+    source.set_settings(group, Settings.new(discount, concentration))
+    usual = source.forecast(group, 1000, edit rng).new_to_group.quantile(0.5)
+    for estimate in [forecast, planned] {
+      expect estimate.quantile(0.05) <= usual <= estimate.quantile(0.95) < 200
+    }
+
+    wait = process.time_to_target([(group, 10)], group, usual, 100, edit rng)
+    expect 0.05 <= wait.share_reached() <= 0.95
+  }
+}
