@@ -115,6 +115,77 @@ fn region_of(point: Settings) -> (Bool, Bool, Bool) {
   (point.discount < 0.3, ln_strength < 0.0, ln_strength < 1.0)
 }
 
+// How many of these groups have each pattern of clusters, if they're drawn with these settings.
+fn draw_patterns(groups: Int, uses: Int, made_by: Settings, edit rng: Rng) -> Map<Sizes, Int> {
+  var patterns = Map<Sizes, Int>()
+  for _ in 0..groups {
+    var sizes = List<ClusterSize>()
+    for made in 0..uses {
+      if rng.chance(made_by.opening_chance(made, sizes.size)) {
+        sizes.push(1)
+      } else {
+        weights = sizes.map(size => F64(size) - made_by.discount)
+        sizes[rng.weighted(weights) else panic("there is a cluster")] += 1
+      }
+    }
+
+    patterns.increment(sizes.sorted())
+  }
+
+  patterns
+}
+
+// The chance that the discount is in each of 50 equal ranges, added up over a fine grid.
+fn discount_chances(patterns: Map<Sizes, Int>) -> List<F64> {
+  scores = List.filled_by(50, cell => List.filled_by(1500, step => {
+    discount = (F64(cell) + 0.5) / 50.0
+    concentration = (F64(step) / 125.0 - 6.0).exp() - discount
+    prior = plain_score([], discount, concentration)
+    var score = prior
+    for sizes, times in patterns {
+      score += F64(times) * (plain_score([sizes], discount, concentration) - prior)
+    }
+
+    score
+  }))
+
+  var top = -F64.infinity(), masses = List.filled(50, 0.0), total = 0.0
+  for row in scores {
+    for score in row { top = max(top, score) }
+  }
+
+  for cell, row in scores {
+    for score in row { masses[cell] += (score - top).exp() }
+    total += masses[cell]
+  }
+
+  masses.map(mass => mass / total)
+}
+
+// The right distribution in the long run isn't enough, since a fit only has a few hundred redraws.
+test "a few hundred redraws cover every likely discount, however many small groups there are" {
+  set_time_limit(120s)
+  var rng = random.new(each(1..=3))
+  (groups, uses) = (each(300, 30_000), each(2, 3, 5))
+  made_by = Settings.new(0.9 * rng.float(), F64(10).pow(2.0 * rng.float()))
+  patterns = draw_patterns(groups, uses, made_by, edit rng)
+  evidence =
+    evidence_of(patterns.entry_list().flat_map(entry => List.filled(entry.value, entry.key)))
+
+  var current = evidence.best_settings() else panic("there is evidence")
+  drawn = List.filled_by(400, _ => {
+    current = evidence.redraw(current, edit rng)
+    current.discount
+  })
+
+  var chance_below = 0.0
+  for cell, chance in discount_chances(patterns) {
+    chance_below += chance
+    below = drawn.count(discount => discount < F64(cell + 1) / 50.0)
+    expect (F64(below) / 400.0).is_near(chance_below, 0.15)
+  }
+}
+
 test "a rising product agrees with its factors" {
   start = each(1e-12, 0.5, 99.0, 100.0, 1e9, 1e30)
   step = each(0.0, 1e-9, 0.5, 1.0)
