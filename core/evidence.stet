@@ -63,11 +63,14 @@ pub fn Evidence.score(self, settings: Settings) -> F64 {
 // Takes a random step from these settings. Over many steps, any settings come up in proportion to
 // their likelihood times the prior, as a density of the discount and the strength's logarithm.
 pub fn Evidence.redraw(self, current: Settings, edit rng: Rng) -> Settings {
-  strength = current.concentration + current.discount
+  // Tiny groups say little more than how likely a second draw is to open a cluster, and many of
+  // them say that precisely. So the discount can only move far if the strength keeps those odds.
+  odds = (current.concentration + current.discount) / (1.0 - current.discount)
   discount = slice_step(current.discount, 0.0, 1.0, edit rng, trial => {
-    @size_score(trial) + @strength_score(trial, strength)
+    @size_score(trial) + @strength_score(trial, odds * (1.0 - trial))
   })
 
+  strength = odds * (1.0 - discount)
   from = strength.ln() - ln_strength_window * rng.float()
   ln_strength = slice_step(strength.ln(), from, from + ln_strength_window, edit rng, trial => {
     @strength_score(discount, trial.exp())

@@ -6,5 +6,5 @@ test "the false alarm disappears, and checkout can borrow search's errors" {
   expect code == 0
   printed = stdout.out.utf8_lossy()
   expect printed.starts_with("Kinds of error reported: 12\nAfter withdrawing a false alarm: 11\n")
-  expect printed.contains("3.3% stale index, which only search has had")
+  expect printed.contains("1.2% stale index, which only search has had")
 }
