@@ -52,3 +52,16 @@ test "settings that were fitted to the wrong text don't hold back a fit once its
   process.fit(edit rng, rounds: 10)
   expect 0.5 < F64(process.totals(group).requests) / F64(source.totals(origin).requests) < 2.0
 }
+
+// slow/refits.stet has this at full size.
+test "a guess for a group that's added after a fit doesn't skew the next one" {
+  set_time_limit(120s)
+  var rng = random.new(each(1..=3)), trial = Trial.usual()
+  _ = trial.seed([4], 3000, edit rng)
+  trial.process.fit(edit rng, :by_depth, rounds: 10)
+
+  late = trial.add_child(Settings.new(0.0, 100_000.0))
+  trial.feed(late, 8000, edit rng)
+  trial.process.fit(edit rng, :by_depth, rounds: 20)
+  expect 1.0 / 1.35 < trial.ratio(late, 80_000, edit rng, runs: 200) < 1.35
+}

@@ -31,11 +31,23 @@ pub fn Trial.seed(edit self, children: [Int], observations: Int, edit rng: Rng) 
   lowest[0]
 }
 
+// Adds a child to both roots, with this guess for the process.
+pub fn Trial.add_child(edit self, guess: Settings) -> Group {
+  _ = @source.add_group(root, @made_by)
+  @process.add_group(root, guess)
+}
+
 // Has a group observe this many more of the source's draws.
 pub fn Trial.feed(edit self, group: Group, observations: Int, edit rng: Rng) {
   for _ in 0..observations {
     @process.observe(group, @source.draw(group, edit rng).id, edit rng)
   }
+}
+
+// The process's mean for what these draws would bring a group, over the source's own.
+pub fn Trial.ratio(self, group: Group, draws: Int, edit rng: Rng, runs: Int = 1000) -> F64 {
+  found = @process.forecast_plan([(group, draws)], group, edit rng, runs)
+  found.mean() / @source.forecast_plan([(group, draws)], group, edit rng, runs).mean()
 }
 
 // How many outcomes were within their range from 0.05 to 0.95.
