@@ -65,3 +65,47 @@ test "a guess for a group that's added after a fit doesn't skew the next one" {
   trial.process.fit(edit rng, :by_depth, rounds: 20)
   expect 1.0 / 1.35 < trial.ratio(late, 80_000, edit rng, runs: 200) < 1.35
 }
+
+// Whether each group below the root makes about as many requests as the source's does.
+fn has_found_growth(trial: Trial) -> Bool {
+  trial.process.all_groups()[1..].all(group => {
+    (found, real) = (trial.process.totals(group).requests, trial.source.totals(group).requests)
+    found <= 2 * real and real <= 2 * found
+  })
+}
+
+type Occasion = before_any_fit | new_group | one_group_again | every_group_again
+
+test "whenever a guess is given, and for whichever groups, a fit finds the growth in the data" {
+  set_time_limit(120s)
+  (occasion, sharing) = (each(Occasion.all), each(Sharing.all))
+  var rng = random.stream(each(1..=3), 2 * Int(occasion) + Int(sharing)), trial = Trial.usual()
+  guess = wild_guess(edit rng)
+  if occasion is :before_any_fit { trial.start = guess }
+  var group = trial.seed([3], 3000, edit rng)
+  if occasion is not :before_any_fit { trial.process.fit(edit rng, sharing, rounds: 10) }
+  match occasion {
+    // The root's guess suits the requests that the others' led to, so each seems to be right.
+    :before_any_fit => trial.process.set_settings(root, best_for_root(trial.process, edit rng))
+    :new_group => group = trial.add_child(guess)
+    :one_group_again => trial.process.set_settings(group, guess)
+    :every_group_again => {
+      for child in trial.process.all_groups()[1..] { trial.process.set_settings(child, guess) }
+    }
+  }
+
+  trial.feed(group, 3000, edit rng)
+  trial.process.fit(edit rng, sharing, rounds: 10)
+  expect has_found_growth(trial)
+}
+
+// The settings that best explain the root's uses as they stand.
+fn best_for_root(process: Process<Int>, edit rng: Rng) -> Settings {
+  var alone = Process<Int>.new(process.settings(root))
+  for category in process.categories(root) {
+    for _ in 0..process.counts(root, category).uses { alone.observe(root, category.id, edit rng) }
+  }
+
+  alone.fit(edit rng)
+  alone.settings(root)
+}
