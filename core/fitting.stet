@@ -44,8 +44,7 @@ pub fn fit(
   claim hierarchy.is_balanced(groups) and hierarchy.same_observations(groups, old groups)
 
   pools = pools_to_fit(groups, sharing)
-  guessed = pools.filter(pool => not carries_on(groups, spreads, pool))
-  drop_bad_guesses(edit groups, guessed, edit rng)
+  choose_start(edit groups, spreads, pools, edit rng)
 
   // The walk takes small steps, so one turn of climbing first brings the settings to the clusters.
   // It's a long one, since a restart's merged clusters would mislead it until they've grown back.

@@ -1,12 +1,39 @@
-// Decides where a fit starts. From a guess that's far off, the settings and the clusters hold each
-// other in place, and can take thousands of rounds to get away. So such a guess is dropped, along
-// with the clusters that were seeded under it.
+// Decides where a fit starts. From settings that are far off, they and the clusters hold each other
+// in place, and can take thousands of rounds to get away. So such settings are dropped, along with
+// the clusters that were seeded under them.
 
 part of fitting
 
-// How far a guess's score may be below the best, for it to be kept. The settings that really made
-// the clusters fall this far short about once in e^10 times.
+// How far some settings' score may be below their rival's, for them to be kept. The settings that
+// really made the data fall this far short about once in e^10 times.
 const tolerated_shortfall = 10.0
+
+// Merged clusters have grown back after about this many resamples, even if half the uses open one.
+const resamples_to_regrow = 10
+
+// `earlier` is what the last fit left, which this one carries on from where it can.
+fn choose_start(edit groups: [Tally], earlier: Spreads, pools: [List<Size>], edit rng: Rng) {
+  proved require hierarchy.is_balanced(groups) and are_among(pools, groups.size)
+  claim hierarchy.is_balanced(groups) and hierarchy.same_observations(groups, old groups)
+
+  is_fitted =
+    List.filled_by(groups.size, at => earlier.get(at) is some(spread) and not spread.is_emptied)
+
+  var guessed = List<List<Size>>()
+  for pool in pools {
+    (fitted, others) = (pool.filter(at => is_fitted[at]), pool.filter(at => not is_fitted[at]))
+    if fitted.max_by(at => groups[at].uses) is some(largest) and carries_on(groups, earlier, pool) {
+      reseed(edit groups, others, groups[largest].settings, edit rng)
+    } else {
+      guessed.push(pool)
+    }
+  }
+
+  // One bad guess distorts the clusters of the groups around it, so all the guesses go together.
+  if not guessed.all(pool => explains_clusters(groups, pool)) {
+    restart(edit groups, guessed, edit rng)
+  }
+}
 
 // A pool carries on from an earlier fit, settled or not, if that saw at least half of its uses.
 // Otherwise its settings are only a guess about the data that it has now.
@@ -25,14 +52,23 @@ fn carries_on(groups: [Tally], earlier: Spreads, pool: [Size]) -> Bool {
   seen >= uses / 2.0
 }
 
-// One bad guess distorts the clusters of the groups around it, so all these pools restart together.
-fn drop_bad_guesses(edit groups: [Tally], pools: [List<Size>], edit rng: Rng) {
+// Gives these groups some settings, and clusters that owe nothing to those that they had.
+fn reseed(edit groups: [Tally], members: [Size], chosen: Settings, edit rng: Rng) {
+  proved require hierarchy.is_balanced(groups) and every group in members { group < groups.size }
+  claim hierarchy.is_balanced(groups) and hierarchy.same_observations(groups, old groups)
+
+  set_pool(edit groups, members, chosen)
+  for group in members {
+    hierarchy.merge_all(edit groups, group, edit rng)
+    for _ in 0..resamples_to_regrow { hierarchy.resample_group(edit groups, group, edit rng) }
+  }
+}
+
+fn restart(edit groups: [Tally], pools: [List<Size>], edit rng: Rng) {
   proved require hierarchy.is_balanced(groups) and are_among(pools, groups.size)
   claim hierarchy.is_balanced(groups) and hierarchy.same_observations(groups, old groups)
 
-  if pools.all(pool => explains_clusters(groups, pool)) { return }
-
-  // Merging every category's clusters leaves no trace of the guess.
+  // Merging every category's clusters leaves no trace of the old settings.
   for pool in reverse pools {
     invariant hierarchy.is_balanced(groups) and hierarchy.same_observations(groups, old groups)
 

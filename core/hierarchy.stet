@@ -220,11 +220,17 @@ pub fn resample(edit groups: [Tally], edit rng: Rng) {
   claim is_balanced(groups) and same_observations(groups, old groups)
   claim same_settings(groups, old groups)
 
-  for group in reverse 1..groups.size {
-    for category in groups[group].categories() {
-      for _ in 0..groups[group].uses_of(category) {
-        resample_use(edit groups, group, category, edit rng)
-      }
+  for group in reverse 1..groups.size { resample_group(edit groups, group, edit rng) }
+}
+
+pub fn resample_group(edit groups: [Tally], group: Size, edit rng: Rng) {
+  proved require is_balanced(groups) and group < groups.size
+  claim is_balanced(groups) and same_observations(groups, old groups)
+  claim same_settings(groups, old groups)
+
+  for category in groups[group].categories() {
+    for _ in 0..groups[group].uses_of(category) {
+      resample_use(edit groups, group, category, edit rng)
     }
   }
 }

@@ -109,3 +109,24 @@ fn best_for_root(process: Process<Int>, edit rng: Rng) -> Settings {
   alone.fit(edit rng)
   alone.settings(root)
 }
+
+// These groups pass most of their draws up, so a fit that restarted would take hundreds of rounds.
+fn with_right_guess(edit rng: Rng) -> Trial {
+  var trial = Trial.usual()
+  trial.made_by = Settings.new(0.0, 10_000.0)
+  trial.start = trial.made_by
+  trial.process.set_settings(root, trial.source.settings(root))
+  _ = trial.seed([3], 10_000, edit rng)
+  trial
+}
+
+test "a late group takes up what the fit found for its level, and doesn't set that back" {
+  set_time_limit(120s)
+  var rng = random.new(1), trial = with_right_guess(edit rng)
+  trial.process.fit(edit rng, :by_depth, rounds: 2)
+
+  late = trial.add_child(each(trial.made_by, Settings.new(0.5, 1.0)))
+  trial.feed(late, 10_000, edit rng)
+  trial.process.fit(edit rng, :by_depth, rounds: 2)
+  expect trial.process.settings(late).concentration.is_near(10_000.0, 1500.0)
+}
