@@ -10,6 +10,7 @@ import ./evidence { Evidence }
 import ./hierarchy
 import ./plausible { Spread, Spreads, State }
 import ./settings { Settings, neutral }
+import ./replay { Replay }
 import ./tally { Tally }
 
 // Which groups are given the same settings.
@@ -109,13 +110,12 @@ fn center_settings(edit groups: [Tally], pools: [List<Size>], snapshots: [List<S
 fn sweeps_for(groups: [Tally], pools: [List<Size>], rounds: Rounds) -> Size {
   proved require hierarchy.is_tree(groups) and are_among(pools, groups.size)
 
-  children = groups[1..]
-  if children.all(group => group.uses == group.category_count()) { return 0 }
+  if has_fixed_clusters(groups) { return 0 }
 
   // Either kind of sweep is followed by a visit to every group, and to the root's categories.
   visits = F64(groups.size) + F64(groups[0].category_count())
   var resampling = visits, reclustering = visits
-  for group in children {
+  for group in groups[1..] {
     resampling += F64(group.uses)
     for category in group.categories() {
       reclustering += hierarchy.reclustering_cost(group.uses_of(category))
@@ -126,6 +126,13 @@ fn sweeps_for(groups: [Tally], pools: [List<Size>], rounds: Rounds) -> Size {
   samples = min(samples_needed(groups, pools), rounds / 2 + 1)
   sweeps = F64(rounds) * F64(samples) * resampling / reclustering
   sweeps.ceil().to_int_clamped(1, 1 << 56)
+}
+
+// Whether the clusters can only be as they are, since no group below the root has a repeat.
+fn has_fixed_clusters(groups: [Tally]) -> Bool {
+  proved require hierarchy.is_tree(groups)
+
+  groups[1..].all(group => group.uses == group.category_count())
 }
 
 // Pools with nothing to fit don't call for samples, though their groups add to the cost of each.
@@ -169,12 +176,16 @@ fn pools_to_fit(groups: [Tally], sharing: Sharing) -> List<List<Size>> {
   proved require hierarchy.is_tree(groups)
   claim are_among(result, groups.size)
 
-  var observed = groups.map(group => F64(group.observations))
-  for index, group in reverse groups {
-    if group.parent is some(parent) { observed[parent] += observed[index] }
-  }
-
+  observed = observed_within(groups)
   pools_of(groups, sharing).filter(pool => pool.any(group => observed[group] >= 2.0))
+}
+
+// The observations in and below each group.
+fn observed_within(groups: [Tally]) -> List<F64> {
+  proved require hierarchy.is_tree(groups)
+  claim result.size == groups.size
+
+  hierarchy.add_up(groups, groups.map(group => F64(group.observations)))
 }
 
 // Lists each set of groups that share their settings.

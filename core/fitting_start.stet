@@ -16,6 +16,7 @@ fn choose_start(edit groups: [Tally], earlier: Spreads, pools: [List<Size>], edi
   proved require hierarchy.is_balanced(groups) and are_among(pools, groups.size)
   claim hierarchy.is_balanced(groups) and hierarchy.same_observations(groups, old groups)
 
+  if has_fixed_clusters(groups) { return }
   is_fitted =
     List.filled_by(groups.size, at => earlier.get(at) is some(spread) and not spread.is_emptied)
 
@@ -33,6 +34,8 @@ fn choose_start(edit groups: [Tally], earlier: Spreads, pools: [List<Size>], edi
   if not guessed.all(pool => explains_clusters(groups, pool)) {
     restart(edit groups, guessed, edit rng)
   }
+
+  restart(edit groups, worse_than_neutral(groups, guessed, edit rng), edit rng)
 }
 
 // A pool carries on from an earlier fit, settled or not, if that saw at least half of its uses.
@@ -85,4 +88,30 @@ fn explains_clusters(groups: [Tally], pool: [Size]) -> Bool {
   best = evidence.best_settings() else return false
   enough = evidence.score(best) - tolerated_shortfall
   pool.all(group => evidence.score(groups[group].settings) >= enough)
+}
+
+// Those of these pools whose observations would be predicted much better if they all restarted.
+fn worse_than_neutral(groups: [Tally], pools: [List<Size>], edit rng: Rng) -> List<List<Size>> {
+  proved require hierarchy.is_balanced(groups) and are_among(pools, groups.size)
+  claim are_among(result, groups.size)
+
+  current = groups.map(group => group.settings)
+  var restarted = copy current
+  for pool in pools {
+    for group in pool { restarted[group] = neutral }
+  }
+
+  if restarted == current { return [] }
+  replay = Replay.of(groups, edit rng)
+  (kept, dropped) = (replay.scores(current), replay.scores(restarted))
+  pools.filter(pool => total_of(pool, kept) < total_of(pool, dropped) - tolerated_shortfall)
+}
+
+// Adds up these groups' numbers.
+fn total_of(members: [Size], numbers: [F64]) -> F64 {
+  proved require every group in members { group < numbers.size }
+
+  var total = 0.0
+  for group in members { total += numbers[group] }
+  total
 }

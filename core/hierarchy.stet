@@ -15,6 +15,19 @@ pub fn add_group(edit groups: List<Tally>, parent: Size, settings: Settings) {
   groups.push(Tally.new(parent, settings))
 }
 
+// Takes a number for each group, and adds to it those of all the groups below.
+pub fn add_up(groups: [Tally], own: [F64]) -> List<F64> {
+  proved require is_tree(groups) and own.size == groups.size
+  claim result.size == groups.size
+
+  var totals = copy own
+  for index, group in reverse groups {
+    if group.parent is some(parent) { totals[parent] += totals[index] }
+  }
+
+  totals
+}
+
 // Chooses where a draw from this group joins a cluster. It returns none if even the root opens one.
 pub fn joining_group(groups: [Tally], group: Size, edit rng: Rng) -> Size? {
   proved require is_tree(groups) and group < groups.size
