@@ -4,7 +4,7 @@
 import parallel
 import pitmanyor { Group, Settings, Sharing }
 import random { Rng }
-import ../tests/trials { Trial }
+import ../tests/trials { Removal, Trial }
 
 data Outcome { ratio: F64, is_settled: Bool }
 
@@ -22,6 +22,15 @@ fn after_late_guess(children: Int, observations: Int, index: Int) -> Outcome {
   fit_again(edit trial, late, :by_depth, edit rng)
 }
 
+fn after_wrong_text(sharing: Sharing, removal: Removal, index: Int) -> Outcome {
+  var rng = random.stream(1, index), trial = Trial.usual()
+  first = trial.seed([3], 0, edit rng)
+  trial.fit_wrong_list(20_000, sharing, edit rng)
+  trial.take_all_out(removal, edit rng)
+  for group in trial.process.all_groups()[1..] { trial.feed(group, 20_000, edit rng) }
+  fit_again(edit trial, first, sharing, edit rng)
+}
+
 // Prints the outcomes, and returns whether enough settled, and all but two were within this factor.
 fn report(what: Str, outcomes: [Outcome], fewest_settled: Int, factor: F64) -> Bool {
   settled = outcomes.count(outcome => outcome.is_settled)
@@ -36,6 +45,13 @@ fn main() -> u8 {
   for (children, observations) in [(10, 5000), (3, 20_000)] {
     outcomes = parallel.filled_by(24, index => after_late_guess(children, observations, index))
     passes.push(report("A late guess beside {children} of {observations}", outcomes, 16, 1.35))
+  }
+
+  for sharing in Sharing.all {
+    for removal in Removal.all {
+      outcomes = parallel.filled_by(12, index => after_wrong_text(sharing, removal, index))
+      passes.push(report("A wrong text, {removal.name}, {sharing.name}", outcomes, 7, 1.5))
+    }
   }
 
   if passes.has(false) { 1 } else { 0 }

@@ -2,7 +2,7 @@
 
 import pitmanyor { Process, Settings, Sharing, root }
 import random { Rng }
-import ./trials { Trial }
+import ./trials { Removal, Trial }
 
 // The discount is anywhere, and often close to 1. The concentration is up to 10^12.
 fn wild_guess(edit rng: Rng) -> Settings {
@@ -136,4 +136,19 @@ test "a right guess is kept, however far it is from where a fit would restart" {
   var rng = random.new(each(1..=3)), trial = with_right_guess(edit rng)
   trial.process.fit(edit rng, each(Sharing.all), rounds: 2)
   expect has_found_growth(trial)
+}
+
+// slow/refits.stet has this at full size.
+test "a wrong text that every group had doesn't spoil the next fit, however it's taken out" {
+  set_time_limit(120s)
+  var rng = random.new(1), trial = Trial.usual()
+  first = trial.seed([3], 0, edit rng)
+  sharing = each(Sharing.all)
+  trial.fit_wrong_list(5000, sharing, edit rng, rounds: 10)
+  trial.take_all_out(each(Removal.all), edit rng)
+
+  for group in trial.process.all_groups()[1..] { trial.feed(group, 5000, edit rng) }
+  trial.process.fit(edit rng, sharing, rounds: 10)
+  expect has_found_growth(trial)
+    and 1.0 / 1.5 < trial.ratio(first, 50_000, edit rng, runs: 200) < 1.5
 }

@@ -1,6 +1,6 @@
 // Judges forecasts by what then happens. It's shared by ranges.tests and the measurements in slow/.
 
-import pitmanyor { Estimate, Forecast, Group, Process, Settings, Wait, root }
+import pitmanyor { Estimate, Forecast, Group, Process, Settings, Sharing, Wait, root }
 import random { Rng }
 
 // A source that draws data, and a process of the same shape that's seeded with it.
@@ -41,6 +41,38 @@ pub fn Trial.add_child(edit self, guess: Settings) -> Group {
 pub fn Trial.feed(edit self, group: Group, observations: Int, edit rng: Rng) {
   for _ in 0..observations {
     @process.observe(group, @source.draw(group, edit rng).id, edit rng)
+  }
+}
+
+// Has each group below the root observe the same labels once each, and fits the process to those.
+pub fn Trial.fit_wrong_list(
+  edit self,
+  labels: Int,
+  sharing: Sharing,
+  edit rng: Rng,
+  rounds: Int = 100,
+) {
+  for group in @process.all_groups()[1..] {
+    for n in 1..=labels { @process.observe(group, -n, edit rng) }
+  }
+
+  @process.fit(edit rng, sharing, rounds)
+}
+
+pub type Removal = emptied | withdrawn | withdrawn_then_emptied
+
+// Takes every observation out of the process.
+pub fn Trial.take_all_out(edit self, removal: Removal, edit rng: Rng) {
+  for group in @process.all_groups() {
+    if removal is not :emptied {
+      for category in @process.categories(group) {
+        for _ in 0..@process.counts(group, category).observations {
+          @process.withdraw_category(group, category, edit rng)
+        }
+      }
+    }
+
+    if removal is not :withdrawn { @process.empty_group(group, edit rng) }
   }
 }
 
