@@ -1,6 +1,6 @@
 // A user's first guess mustn't decide what a fit finds.
 
-import pitmanyor { Process, Settings, Sharing, root }
+import pitmanyor { Group, Process, Settings, Sharing, root }
 import random { Rng }
 import ./trials { Removal, Trial }
 
@@ -151,4 +151,54 @@ test "a wrong text that every group had doesn't spoil the next fit, however it's
   trial.process.fit(edit rng, sharing, rounds: 10)
   expect has_found_growth(trial)
     and 1.0 / 1.5 < trial.ratio(first, 50_000, edit rng, runs: 200) < 1.5
+}
+
+// The groups all have one list, or a list each, or one list many times, or shares of another text.
+type WrongText = same_list | own_lists | repeated_list | dealt_out
+
+// Each of these groups' observations of a wrong text, whose labels are all negative.
+fn wrong_text(text: WrongText, groups: [Group], size: Int, edit rng: Rng) -> List<(Group, Int)> {
+  var other = Process<Int>.new(Settings.new(0.5, 10.0)), observed = List<(Group, Int)>()
+  for at, group in groups {
+    for n in 0..size {
+      word = match text {
+        :same_list => n
+        :own_lists => at * size + n
+        :repeated_list => n / 8
+        :dealt_out => other.draw(root, edit rng).id
+      }
+
+      observed.push((group, -1 - word))
+    }
+  }
+
+  observed
+}
+
+// The right text comes after the wrong one has gone, or else is there all along, buried in it.
+type Mishap = every_group_replaced | one_group_replaced | buried
+
+test "whatever was fitted and then taken out, the next fit finds the growth in what's left" {
+  set_time_limit(120s)
+  (text, mishap, sharing) = (each(WrongText.all), each(Mishap.all), each(Sharing.all))
+  var rng = random.stream(1, 6 * Int(text) + 2 * Int(mishap) + Int(sharing)), trial = Trial.usual()
+  _ = trial.seed([3], 0, edit rng)
+  groups = trial.process.all_groups()[1..]
+  spoiled = groups.first_items(if mishap is :one_group_replaced { 1 } else { 3 })
+  replaced = if mishap is :buried { groups[..0] } else { spoiled }
+
+  wrong = wrong_text(text, spoiled, if mishap is :buried { 20_000 } else { 3000 }, edit rng)
+  for (group, label) in wrong { trial.process.observe(group, label, edit rng) }
+  for group in groups[replaced.size..] { trial.feed(group, 3000, edit rng) }
+  trial.process.fit(edit rng, sharing, rounds: 10)
+
+  if mishap is :buried or rng.chance(0.5) {
+    for (group, label) in wrong { trial.process.withdraw(group, label, edit rng) }
+  } else {
+    for group in spoiled { trial.process.empty_group(group, edit rng) }
+  }
+
+  for group in replaced { trial.feed(group, 3000, edit rng) }
+  trial.process.fit(edit rng, sharing, rounds: 10)
+  expect has_found_growth(trial)
 }
