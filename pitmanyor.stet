@@ -73,7 +73,7 @@ pub type Process<Label: Key + Owned + Copy> {
   labels: Labels<Label>,
   next_id: Int,
   spreads: Spreads = Map(),
-  turnover: Turnover = Turnover.new(),
+  turnover: Turnover = Turnover.new([]),
 } where groups.size > 0
   // Every group's counts add up to its observations plus the requests that its children passed up.
   claim hierarchy.is_balanced(@groups)
@@ -104,8 +104,7 @@ pub type Process<Label: Key + Owned + Copy> {
   // No other call changes a group's settings.
   claim every method except [set_settings, fit] { hierarchy.same_settings(@groups, old @groups) }
   // Nor does one change what forecasts know of their error.
-  claim every method except [set_settings, fit] { plausible.same_scenarios(@spreads, old @spreads) }
-  claim every method except [set_settings, fit, empty_group] { identical(@spreads, old @spreads) }
+  claim every method except [set_settings, fit] { identical(@spreads, old @spreads) }
   // Only `add_group` changes the tree of groups.
   claim every method except [add_group] {
     @groups.size == old @groups.size
@@ -400,8 +399,8 @@ pub fn Process.withdraw(edit self, group: Group, label: Label, edit rng: Rng) fa
 }
 
 // Takes back all of a group's own observations and draws, and returns how many there were. The
-// group keeps any requests that its children have passed up. It keeps its settings too, but the
-// next fit takes them as a guess.
+// group keeps any requests that its children have passed up. It keeps its settings too, until the
+// next fit.
 pub fn Process.empty_group(edit self, group: Group, edit rng: Rng) -> ignorable Int {
   require @has_group(group)
   claim never panics
@@ -422,7 +421,6 @@ pub fn Process.empty_group(edit self, group: Group, edit rng: Rng) -> ignorable 
   if observations == 0 { return 0 }
   gone = hierarchy.remove_observations(edit @groups, group.index, edit rng)
   @labels.remove_all(gone)
-  if edit @spreads.get(group.index) is some(spread) { spread.is_emptied = true }
   observations
 }
 
@@ -538,8 +536,8 @@ pub fn Process.fit(
   claim @keeps_observations(old self) and identical(@labels, old @labels)
   claim @next_id == old @next_id
 
-  progress = fitting.fit(edit @groups, edit @spreads, sharing, rounds, edit rng)
-  @turnover = Turnover.new()
+  progress = fitting.fit(edit @groups, edit @spreads, @turnover, sharing, rounds, edit rng)
+  @turnover = Turnover.new(@groups)
   proof hierarchy.same_observations_same_categories(@groups, old @groups, none)
   progress
 }

@@ -12,6 +12,7 @@ import ./plausible { Spread, Spreads, State }
 import ./settings { Settings, neutral }
 import ./replay { Replay }
 import ./tally { Tally }
+import ./turnover { Turnover }
 
 // Which groups are given the same settings.
 pub type Sharing =
@@ -33,10 +34,12 @@ const fewest_sweeps_to_settle = 15
 // steadier, but slower.
 const sampled_uses = 10_000.0
 
-// `spreads` holds what earlier fits left, and is replaced by what this one does.
+// `spreads` holds what the last fit left, and is replaced by what this one does. `turnover` says
+// how the observations have changed since then.
 pub fn fit(
   edit groups: [Tally],
   edit spreads: Spreads,
+  turnover: Turnover,
   sharing: Sharing,
   rounds: Rounds,
   edit rng: Rng,
@@ -45,7 +48,7 @@ pub fn fit(
   claim hierarchy.is_balanced(groups) and hierarchy.same_observations(groups, old groups)
 
   pools = pools_to_fit(groups, sharing)
-  choose_start(edit groups, spreads, pools, edit rng)
+  choose_start(edit groups, spreads, turnover, pools, edit rng)
 
   // The walk takes small steps, so one turn of climbing first brings the settings to the clusters.
   // It's a long one, since a restart's merged clusters would mislead it until they've grown back.

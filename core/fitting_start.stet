@@ -11,19 +11,28 @@ const tolerated_shortfall = 10.0
 // Merged clusters have grown back after about this many resamples, even if half the uses open one.
 const resamples_to_regrow = 10
 
-// `earlier` is what the last fit left, which this one carries on from where it can.
-fn choose_start(edit groups: [Tally], earlier: Spreads, pools: [List<Size>], edit rng: Rng) {
+// `earlier` and `turnover` are for the last fit, which this one carries on from where it can.
+fn choose_start(
+  edit groups: [Tally],
+  earlier: Spreads,
+  turnover: Turnover,
+  pools: [List<Size>],
+  edit rng: Rng,
+) {
   proved require hierarchy.is_balanced(groups) and are_among(pools, groups.size)
   claim hierarchy.is_balanced(groups) and hierarchy.same_observations(groups, old groups)
 
   if has_fixed_clusters(groups) { return }
-  is_fitted =
-    List.filled_by(groups.size, at => earlier.get(at) is some(spread) and not spread.is_emptied)
+  observed = observed_within(groups)
+  added = hierarchy.add_up(groups, List.filled_by(groups.size, at => F64(turnover.added_to(at))))
+  is_fitted = List.filled_by(groups.size, at => earlier.has(at) and added[at] <= observed[at] / 2.0)
 
+  // A pool carries on, settled or not, if groups whose fit is up to date have half of its data.
   var guessed = List<List<Size>>()
   for pool in pools {
     (fitted, others) = (pool.filter(at => is_fitted[at]), pool.filter(at => not is_fitted[at]))
-    if fitted.max_by(at => groups[at].uses) is some(largest) and carries_on(groups, earlier, pool) {
+    if fitted.max_by(at => observed[at]) is some(largest)
+        and total_of(fitted, observed) >= total_of(others, observed) {
       reseed(edit groups, others, groups[largest].settings, edit rng)
     } else {
       guessed.push(pool)
@@ -35,24 +44,9 @@ fn choose_start(edit groups: [Tally], earlier: Spreads, pools: [List<Size>], edi
     restart(edit groups, guessed, edit rng)
   }
 
-  restart(edit groups, worse_than_neutral(groups, guessed, edit rng), edit rng)
-}
-
-// A pool carries on from an earlier fit, settled or not, if that saw at least half of its uses.
-// Otherwise its settings are only a guess about the data that it has now.
-fn carries_on(groups: [Tally], earlier: Spreads, pool: [Size]) -> Bool {
-  proved require every group in pool { group < groups.size }
-
-  var seen = 0.0, uses = 0.0
-  for group in pool {
-    if earlier.get(group) is some(spread) and not spread.is_emptied {
-      seen += F64(spread.fitted.uses)
-    }
-
-    uses += F64(groups[group].uses)
-  }
-
-  seen >= uses / 2.0
+  // Even a little data that's gone may have decided the last fit.
+  doubted = if turnover.has_lost_any(groups) { pools } else { guessed }
+  restart(edit groups, worse_than_neutral(groups, doubted, edit rng), edit rng)
 }
 
 // Gives these groups some settings, and clusters that owe nothing to those that they had.

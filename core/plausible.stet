@@ -18,12 +18,7 @@ pub fn State.of(group: Tally) -> State {
 }
 
 // A group's state as a fit left it, and in each scenario.
-pub data Spread {
-  fitted: State,
-  states: List<State>,
-  // The observations that the fit saw are all gone, so a later fit doesn't carry on from it.
-  is_emptied: Bool = false,
-} where states.size == scenarios
+pub data Spread { fitted: State, states: List<State> } where states.size == scenarios
 
 // The spread of each group whose settings were fitted. Any other group's settings count as exact.
 pub type Spreads = Map<Size, Spread>
@@ -33,7 +28,7 @@ pub fn state_of(groups: [Tally], spreads: Spreads, group: Size, scenario: Scenar
   proved require group < groups.size
 
   now = groups[group]
-  Spread { fitted, states, .. } = spreads.get(group) else return State.of(now)
+  Spread { fitted, states } = spreads.get(group) else return State.of(now)
   sampled = states[scenario]
 
   // Each category takes at least one cluster, and each cluster at least one use.
@@ -70,13 +65,4 @@ fn mean_and_variance(values: [F64]) -> (F64, F64) {
   mean = total / F64(values.size)
   for value in values { squares += (value - mean) * (value - mean) }
   (mean, squares / F64(values.size))
-}
-
-// The same groups have been fitted, and each has the states that it had.
-pub spec fn same_scenarios(spreads: Spreads, before: Spreads) -> Bool {
-  spreads.size == before.size and every group, was in before {
-    spreads.get(group) is some(now)
-      and identical(now.fitted, was.fitted)
-      and identical(now.states, was.states)
-  }
 }

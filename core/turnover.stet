@@ -1,13 +1,14 @@
-// Counts the observations that have come into each group since the last fit.
+// Counts the observations that have come and gone since the last fit.
 
 import ./hierarchy
 import ./plans
 import ./tally { Tally, out_of_room }
 
-// `added` stops at the last group that has had any.
-pub type Turnover { added: List<Size> = [] }
+// `seen` is how many the fit saw in all. `added` stops at the last group that has had any.
+pub type Turnover { seen: F64, added: List<Size> = [] }
 
-pub fn Turnover.new() -> Turnover { Turnover {} }
+// Starts counting after a fit of these groups.
+pub fn Turnover.new(groups: [Tally]) -> Turnover { Turnover { seen: count_observations(groups) } }
 
 // A group's own observations and draws since the fit, with any that have been taken back.
 pub fn Turnover.added_to(self, group: Size) -> Size { @added.get(group) else 0 }
@@ -30,4 +31,17 @@ pub fn Turnover.has_outgrown(self, groups: [Tally], top: Size) -> Bool {
   }
 
   2 * added > observations
+}
+
+// Whether any observation has been taken back since the fit.
+pub fn Turnover.has_lost_any(self, groups: [Tally]) -> Bool {
+  var total = @seen
+  for count in @added { total += F64(count) }
+  total > count_observations(groups)
+}
+
+fn count_observations(groups: [Tally]) -> F64 {
+  var total = 0.0
+  for group in groups { total += F64(group.observations) }
+  total
 }

@@ -202,3 +202,28 @@ test "whatever was fitted and then taken out, the next fit finds the growth in w
   trial.process.fit(edit rng, sharing, rounds: 10)
   expect has_found_growth(trial)
 }
+
+test "a fit doesn't carry on from a wrong text that was only withdrawn, with nothing added" {
+  set_time_limit(120s)
+  var rng = random.new(each(1..=2)), trial = Trial.usual()
+  first = trial.seed([3], 4000, edit rng)
+  wrong = wrong_text(:repeated_list, trial.process.all_groups()[1..], 40_000, edit rng)
+  for (group, label) in wrong { trial.process.observe(group, label, edit rng) }
+  trial.process.fit(edit rng, :by_depth, rounds: 10)
+
+  for (group, label) in wrong { trial.process.withdraw(group, label, edit rng) }
+  trial.process.fit(edit rng, :by_depth, rounds: 5)
+  expect has_found_growth(trial) and trial.ratio(first, 40_000, edit rng, runs: 200) < 1.5
+}
+
+test "a fit still carries on after some of the right text has come and gone" {
+  set_time_limit(120s)
+  var rng = random.new(1), trial = with_right_guess(edit rng)
+  (sharing, first) = (each(Sharing.all), trial.process.all_groups()[1])
+  trial.process.fit(edit rng, sharing, rounds: 2)
+
+  extras = List.filled_by(each(1, 3000), _ => trial.process.draw(first, edit rng))
+  for category in extras { trial.process.withdraw_category(first, category, edit rng) }
+  trial.process.fit(edit rng, sharing, rounds: 2)
+  expect has_found_growth(trial)
+}
