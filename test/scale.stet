@@ -146,10 +146,55 @@ fn one_of_two_children(edit rng: Rng) {
   }
 }
 
+// Three children with long tails are fitted, and the last is left with one observation.
+fn nearly_emptied(discount: F64, edit rng: Rng) -> (Process<Int>, Group) {
+  var process = Process<Int>.new(Settings.new(discount, 10.0)), last = root
+  for _ in 0..3 {
+    last = process.add_group(root, Settings.new(discount, 5.0))
+    for _ in 0..1000 { _ = process.draw(last, edit rng) }
+  }
+
+  process.fit(edit rng, :by_depth)
+  process.empty_group(last, edit rng)
+  process.observe(last, 0, edit rng)
+  (process, last)
+}
+
+fn check_long_forecast(process: Process<Int>, group: Group, ahead: Size, edit rng: Rng) {
+  start = Clock.monotonic()
+  forecast = process.forecast(group, ahead, edit rng)
+  taken = Clock.monotonic() - start
+  Console.print("a forecast of {ahead}: {taken.ms()} ms")
+  check(taken < 5s, "it takes under 5 seconds")
+
+  // The median of 1,000 runs is all but certain to be between these quantiles of 1,000 others.
+  for (counted, single) in [(group, forecast.new_to_group), (root, forecast.fresh)] {
+    planned = process.forecast_plan([(group, ahead)], counted, edit rng)
+    check(planned.quantile(0.4) <= single.quantile(0.5) <= planned.quantile(0.6), "a plan agrees")
+  }
+}
+
+fn long_forecasts(edit rng: Rng) {
+  for (discount, ahead) in [(0.8, 1_000_000), (0.8, 100_000_000), (0.5, 1_000_000_000)] {
+    (process, last) = nearly_emptied(discount, edit rng)
+    check_long_forecast(process, last, ahead, edit rng)
+  }
+
+  var distinct = Process<Int>.new(Settings.new(0.5, 1.0))
+  for n in 0..10_000 { distinct.observe(root, n, edit rng) }
+  distinct.fit(edit rng)
+  check_long_forecast(distinct, root, 1_000_000, edit rng)
+
+  var unfitted = Process<Int>.new(Settings.new(0.8, 10.0))
+  for _ in 0..10_000 { _ = unfitted.draw(root, edit rng) }
+  for ahead in [10_000_000, 1 << 56] { check_long_forecast(unfitted, root, ahead, edit rng) }
+}
+
 fn main() {
   var rng = random.new(1)
   wide_tree(edit rng)
   deep_chain(edit rng)
   eight_services(edit rng)
   one_of_two_children(edit rng)
+  long_forecasts(edit rng)
 }
