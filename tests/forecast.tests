@@ -1,7 +1,7 @@
 // Compares forecasts with what really drawing brings.
 
 import pitmanyor { Estimate, Process, Settings, root }
-import random
+import random { Rng }
 
 const runs = 4000
 
@@ -51,4 +51,37 @@ test "no draws bring nothing, and an empty process's first draw is fresh" {
   draws = each(0, 1)
   forecast = process.forecast(town, draws, edit rng)
   expect forecast.fresh.quantile(0.0) == draws and forecast.new_to_group.quantile(1.0) == draws
+}
+
+// How many random numbers some work takes. Unlike its time, that's the same on any machine.
+fn numbers_taken(work: fn(edit Rng)) -> Int {
+  var used = random.new(2), unused = random.new(2), taken = 0
+  work(edit used)
+  next = used.next()
+  while unused.next() != next { taken += 1 }
+  taken
+}
+
+test "a forecast is about as much work as plans for its two counts, whatever the process" {
+  set_time_limit(120s)
+  var rng = random.new(each(1..=30))
+  made_by = List.filled_by(1 + rng.below(3), _ => {
+    Settings.new(1.0 - rng.float().powi(2), F64(10).pow(6.0 * rng.float() - 1.0))
+  })
+
+  var process = Process<Int>.new(made_by[0]), group = root
+  for settings in made_by[1..] { group = process.add_group(group, settings) }
+  for _ in 0..300 { _ = process.draw(group, edit rng) }
+  if each(false, true) { process.fit(edit rng, rounds: 2) }
+  if rng.chance(0.3) { process.empty_group(group, edit rng) }
+
+  draws = 1_000_000
+  planning = numbers_taken(
+    (edit used) => for counted in [group, root] {
+      _ = process.forecast_plan([(group, draws)], counted, edit used, 20)
+    }
+  )
+
+  expect numbers_taken((edit used) => _ = process.forecast(group, draws, edit used, 20))
+    <= 2 * planning
 }
