@@ -435,7 +435,7 @@ pub fn Process.expected_new(self, draws: Size) -> F64 {
 
 // Simulates what this many more draws from one group would bring. It allows for the error in any
 // fitted settings of the group and its ancestors, unless you pass `assuming: :exact_settings`.
-// The time for each run depends on the requests that the group would make, and not on the draws.
+// Long stretches of draws are approximated, so it takes about as long as a plan of the same draws.
 pub fn Process.forecast(
   self,
   group: Group,
@@ -448,12 +448,8 @@ pub fn Process.forecast(
   claim never panics
   claim result.new_to_group.is_at_most(draws) and result.fresh.is_at_most(draws)
 
-  match assuming {
-    :plausible_settings => {
-      forecast.simulate_scenarios(@groups, @spreads, group.index, draws, runs, edit rng)
-    }
-    :exact_settings => forecast.simulate_draws(@groups, group.index, draws, runs, edit rng)
-  }
+  spreads = if assuming is :plausible_settings { @spreads } else { no_spreads }
+  forecast.simulate_draws(@groups, spreads, group.index, draws, runs, edit rng)
 }
 
 // Simulates how many categories `group` would gain from a plan, which lists groups with a number of

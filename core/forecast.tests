@@ -1,7 +1,9 @@
-import random
+import random { Rng }
+import ./exact_forecast { count_requests, run_exactly }
 import ./growth
-import ./plausible { Spread }
+import ./plausible { Spread, State }
 import ./settings { Settings }
+import ./tally { Category }
 
 test "a quantile is the least outcome that enough runs didn't exceed" {
   estimate = Estimate { sorted: [1, 2, 4, 9] }
@@ -15,8 +17,15 @@ test "skipping ahead gives the exact mean, even over a trillion draws" {
   draws = each(1, 30, 1_000_000_000_000)
   var rng = random.new(1), total = 0.0, squares = 0.0
   exact = growth.expected_openings(settings, 0, 0, draws)
-  for _ in 0..2000 {
-    error = F64(count_requests(Tally.new(none, settings), draws, edit rng)) - exact
+  empty = Tally.new(none, settings)
+  outcomes = if each(false, true) {
+    simulate_draws([empty], Map(), 0, draws, 2000, edit rng).fresh.sorted
+  } else {
+    List.filled_by(2000, _ => count_requests(empty, draws, edit rng))
+  }
+
+  for outcome in outcomes {
+    error = F64(outcome) - exact
     total += error
     squares += error * error
   }
@@ -49,10 +58,29 @@ test "scenarios that all match the process forecast as it does, at every level" 
   }
 
   (group, draws) = (each(0, 1, 2, 4), each(1, 40, 2000))
-  exact = simulate_draws(groups, group, draws, 4000, edit rng)
-  found = simulate_scenarios(groups, spreads, group, draws, 4000, edit rng)
-  expect_alike(found.new_to_group, exact.new_to_group)
-  expect_alike(found.fresh, exact.fresh)
+  expect_like_model(groups, spreads, group, draws, edit rng)
+}
+
+test "a forecast agrees with following each request, even where long stretches are leaped" {
+  set_time_limit(120s)
+  (discount, concentration) = each((0.7, 600.0), (0.99, 3.0), (0.0, 20_000.0))
+  settings = Settings.new(discount, concentration)
+  var rng = random.new(1), groups: List<Tally> = [Tally.new(none, settings)]
+  for parent in [0, 1, 1] { hierarchy.add_group(edit groups, parent, settings) }
+  for n in 0..each(0, 2000) {
+    (group, category) = (2 + n % 2, Category { id: rng.below(1 + rng.below(2000)) })
+    joins_at = hierarchy.joining_group_for(groups, group, category, edit rng)
+    hierarchy.add_use(edit groups, group, category, :observation, joins_at, edit rng)
+  }
+
+  expect_like_model(groups, Map(), 3, 3000, edit rng)
+}
+
+fn expect_like_model(groups: [Tally], spreads: Spreads, group: Size, draws: Size, edit rng: Rng) {
+  exact = List.filled_by(4000, _ => run_exactly(groups, group, draws, edit rng))
+  found = simulate_draws(groups, spreads, group, draws, 4000, edit rng)
+  expect_alike(found.new_to_group, Estimate { sorted: exact.map(run => run.0).sorted() })
+  expect_alike(found.fresh, Estimate { sorted: exact.map(run => run.1).sorted() })
 }
 
 // Two samples of 4,000 from one distribution differ by more about once in 10,000 times.

@@ -1,4 +1,4 @@
-// Forecasts for a plan of draws in several groups. With no spreads, the settings count as exact.
+// Forecasts for a plan of draws in several groups.
 
 part of forecast
 
@@ -33,7 +33,7 @@ pub fn simulate_plan(
   var outcomes = List<Int>()
   for _ in 0..runs {
     var future = Future.new(groups, spreads, branch, edit rng)
-    outcomes.push(future.brings(groups, spreads, branch, 1, edit rng))
+    outcomes.push(future.brings(groups, spreads, branch, 1, edit rng).total())
   }
 
   Estimate { sorted: outcomes.sorted() }

@@ -16,7 +16,10 @@ pub type Future {
   lenders: List<Lender> = [],
 }
 
-// An ancestor of the counted group. Its requests are shared out as in `forecast.share_out`.
+// An ancestor of the counted group. Its old clusters and its new ones compete for requests as the
+// two colors of an urn do. Those that go to the new ones are like the draws of an empty group with
+// a higher concentration. Only an old cluster can lend a category that the counted group hasn't
+// met.
 type Lender {
   state: State,
   // Of the requests that it gets, those that don't join a cluster that was there at the start.
@@ -29,6 +32,11 @@ type Lender {
   lent: Map<Category, Size> = Map(),
   chosen: Size = 0,
 }
+
+// The categories that a group has gained, from its ancestors and from nobody.
+pub data Gains { borrowed: Size, fresh: Size }
+
+pub fn Gains.total(self) -> Int { @borrowed + @fresh }
 
 // Takes one of the fit's scenarios. With no spreads, they're all the process as it stands.
 pub fn Future.new(groups: [Tally], spreads: Spreads, branch: Branch, edit rng: Rng) -> Future {
@@ -44,7 +52,7 @@ pub fn Future.new(groups: [Tally], spreads: Spreads, branch: Branch, edit rng: R
   Future { scenario, requests }
 }
 
-// How many categories the counted group would have gained after this many periods.
+// What the counted group would have gained after this many periods.
 pub fn Future.brings(
   edit self,
   groups: [Tally],
@@ -52,10 +60,10 @@ pub fn Future.brings(
   branch: Branch,
   periods: Size,
   edit rng: Rng,
-) -> Size {
+) -> Gains {
   proved require hierarchy.is_tree(groups) and branch.is_among(groups.size)
   proved require @requests.size == branch.members.size and branch.draws * periods <= 1 << 56
-  claim result <= branch.draws * periods and @requests.size == old @requests.size
+  claim result.total() <= branch.draws * periods and @requests.size == old @requests.size
 
   counted = branch.members[0].group
   var requests = @count_requests(branch, periods, edit rng), borrowed = Set<Category>()
@@ -76,7 +84,7 @@ pub fn Future.brings(
   }
 
   // Whatever the root passed on was answered by a fresh category.
-  borrowed.size + requests
+  Gains { borrowed: borrowed.size, fresh: requests }
 }
 
 // The fewest periods that bring the target, if they're within the limit. This doubles its guess and
@@ -98,7 +106,7 @@ pub fn Future.periods_until(
 
   most = (1 << 56) / branch.draws
   var too_few = 0, enough = 1
-  while @brings(groups, spreads, branch, enough, edit rng) < target {
+  while @brings(groups, spreads, branch, enough, edit rng).total() < target {
     decreases most - enough
 
     if enough >= limit { return none }
@@ -110,7 +118,7 @@ pub fn Future.periods_until(
     decreases enough - too_few
 
     guess = too_few + (enough - too_few) / 2
-    if @brings(groups, spreads, branch, guess, edit rng) < target {
+    if @brings(groups, spreads, branch, guess, edit rng).total() < target {
       too_few = guess
     } else {
       enough = guess

@@ -79,6 +79,11 @@ pub fn Branch.of(groups: [Tally], plan: [Line], counted: Size) -> Branch {
   Branch { members, draws: total }
 }
 
+// For a plan that only has draws in the counted group.
+pub fn Branch.alone(group: Size, draws: Size) -> Branch {
+  Branch { members: [Member { group, draws, parent: 0 }], draws }
+}
+
 // For each group, whether it's `top` or descends from it.
 pub fn mark_within(groups: [Tally], top: Size) -> List<Bool> {
   proved require hierarchy.is_tree(groups)

@@ -16,15 +16,19 @@ test "leaping gives the same spread as making every draw" {
   })
 
   // Two samples of this size from one distribution differ by more about once in 2,500 times.
-  quick = List.filled_by(runs, _ => urn.successes(5000, edit rng))
+  quick = List.filled_by(runs, _ => {
+    var trail = Trail.new(urn)
+    trail.successes(5000, edit rng)
+  })
+
   for most in Set.of(plain) {
     expect (quick.count(n => n <= most) - plain.count(n => n <= most)).abs() <= 130
   }
 }
 
 test "a long tail is counted quickly, however many draws there are" {
-  var rng = random.new(1)
-  successes = Urn { weight: 1e6, whole: 4e6, gain: 0.5 }.successes(1 << 56, edit rng)
+  var rng = random.new(1), trail = Trail.new(Urn { weight: 1e6, whole: 4e6, gain: 0.5 })
+  successes = trail.successes(1 << 56, edit rng)
   expect F64(successes).is_near(2.68433e11, 1e9)
 }
 

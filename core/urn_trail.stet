@@ -90,7 +90,7 @@ fn Urn.chance_of_change(self, draws: Size, usual: Int) -> F64 {
   if usual == 0 { @after(draws, 0).chance() } else { 1.0 - @after(draws, draws).chance() }
 }
 
-// The same as `leap`, with a term for the skew that a count has and a normal distribution lacks.
+// Draws the number of successes from a normal distribution, with a term for a count's skew.
 fn Urn.skewed_leap(self, draws: Size, edit rng: Rng) -> Size {
   claim result <= draws
 

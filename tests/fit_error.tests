@@ -41,9 +41,11 @@ test "a process that was never fitted keeps its forecast for a given seed" {
   var rng = random.new(1), trial = Trial.usual()
   group = trial.seed([2, 2], 100, edit rng)
   trial.process.resample(edit rng)
+  expect matches_exact(trial.process, trial.process, group)
+
   forecast = trial.process.forecast(group, 100_000, edit rng)
   expect (summary(forecast.new_to_group), summary(forecast.fresh))
-    == ((36.671, 25, 50), (24.349, 14, 37))
+    == ((36.235, 25, 49), (23.933, 13, 36))
 }
 
 test "settings that are given again are exact again" {
