@@ -105,6 +105,10 @@ pub type Process<Label: Key + Owned + Copy> {
   claim every method except [set_settings, fit] { hierarchy.same_settings(@groups, old @groups) }
   // Nor does one change what forecasts know of their error.
   claim every method except [set_settings, fit] { identical(@spreads, old @spreads) }
+  // Only draws and observations count toward a fit's being out of date.
+  claim every method except [draw, observe, observe_category, observe_known, observe_new, fit] {
+    identical(@turnover, old @turnover)
+  }
   // Only `add_group` changes the tree of groups.
   claim every method except [add_group] {
     @groups.size == old @groups.size
@@ -241,6 +245,7 @@ pub fn Process.draw(edit self, group: Group, edit rng: Rng) -> Category {
   claim never panics except [out_of_room]
   claim (old self).has(result) or not (old self).has_issued(result)
   claim @observations_differ(old self, group, result, 1) and identical(@labels, old @labels)
+  claim @turnover.has_one_more(old @turnover, group.index)
 
   joins_at = hierarchy.joining_group(@groups, group.index, edit rng)
     else return @observe_new(group, edit rng)
@@ -261,7 +266,9 @@ pub fn Process.observe_category(edit self, group: Group, category: Category, edi
   claim never panics except [out_of_room]
   claim fails == not (old self).has(category)
   claim if succeeds {
-    @observations_differ(old self, group, category, 1) and identical(@labels, old @labels)
+    @observations_differ(old self, group, category, 1)
+      and identical(@labels, old @labels)
+      and @turnover.has_one_more(old @turnover, group.index)
   } else {
     identical(self, old self)
   }
@@ -273,6 +280,7 @@ pub fn Process.observe_category(edit self, group: Group, category: Category, edi
 fn Process.observe_known(edit self, group: Group, category: Category, edit rng: Rng) {
   proved require @has_group(group) and @has(category)
   claim @observations_differ(old self, group, category, 1) and identical(@labels, old @labels)
+  claim @turnover.has_one_more(old @turnover, group.index)
 
   joins_at = hierarchy.joining_group_for(@groups, group.index, category, edit rng)
   hierarchy.add_use(edit @groups, group.index, category, :observation, joins_at, edit rng)
@@ -288,6 +296,7 @@ pub fn Process.observe_new(edit self, group: Group, edit rng: Rng) -> Category {
   claim never panics except [out_of_room]
   claim not (old self).has_issued(result) and @has_issued(result)
   claim @observations_differ(old self, group, result, 1) and identical(@labels, old @labels)
+  claim @turnover.has_one_more(old @turnover, group.index)
 
   category = Category { id: @next_id }
   hierarchy.add_use(edit @groups, group.index, category, :observation, root.index, edit rng)
@@ -366,6 +375,7 @@ pub fn Process.observe(edit self, group: Group, label: Label, edit rng: Rng) -> 
 
   claim @find(label) == result and @observations_differ(old self, group, result, 1)
   claim @keeps_other_labels(old self, result)
+  claim @turnover.has_one_more(old @turnover, group.index)
 
   if @find(label) is some(category) {
     @observe_known(group, category, edit rng)
@@ -531,6 +541,7 @@ pub fn Process.fit(
 ) -> ignorable Progress {
   claim @keeps_observations(old self) and identical(@labels, old @labels)
   claim @next_id == old @next_id
+  claim every group: Size { @turnover.added_to(group) == 0 }
 
   progress = fitting.fit(edit @groups, edit @spreads, @turnover, sharing, rounds, edit rng)
   @turnover = Turnover.new(@groups)
@@ -542,6 +553,11 @@ pub fn Process.fit(
 // since then outnumber half of those that are there now. If so, fit again before you forecast.
 pub fn Process.is_fit_out_of_date(self, group: Group) -> Bool {
   require @has_group(group)
+  spec added = @turnover.added_within(@groups, group.index, @groups.size)
+  spec observed = turnover.observed_within(@groups, group.index, @groups.size)
+
+  claim never panics
+  claim result == (@spreads.has(group.index) and 2 * added > observed)
 
   @spreads.has(group.index) and @turnover.has_outgrown(@groups, group.index)
 }

@@ -14,6 +14,8 @@ pub fn Turnover.new(groups: [Tally]) -> Turnover { Turnover { seen: count_observ
 pub fn Turnover.added_to(self, group: Size) -> Size { @added.get(group) else 0 }
 
 pub fn Turnover.add(edit self, group: Size) {
+  claim @has_one_more(old self, group)
+
   @added.grow_to(group + 1, 0)
   @added[group] = Size.of(@added[group] + 1) else out_of_room()
 }
@@ -21,10 +23,16 @@ pub fn Turnover.add(edit self, group: Size) {
 // Whether what's been added in and below a group outnumbers half of the observations there now.
 pub fn Turnover.has_outgrown(self, groups: [Tally], top: Size) -> Bool {
   proved require hierarchy.is_tree(groups) and top < groups.size
+  claim result
+    == (2 * @added_within(groups, top, groups.size) > observed_within(groups, top, groups.size))
 
   is_counted = plans.mark_within(groups, top)
   var added: i128 = 0, observations: i128 = 0
   for index, group in groups {
+    invariant added == @added_within(groups, top, index) and 0 <= added <= index * (1 << 56)
+    invariant observations == observed_within(groups, top, index)
+    invariant 0 <= observations <= index * (1 << 56)
+
     if not is_counted[index] { continue }
     added += @added_to(index)
     observations += group.observations
@@ -44,4 +52,24 @@ fn count_observations(groups: [Tally]) -> F64 {
   var total = 0.0
   for group in groups { total += F64(group.observations) }
   total
+}
+
+// This group's count has gone up by one, and no other's has changed.
+pub spec fn Turnover.has_one_more(self, before: Turnover, group: Size) -> Bool {
+  every other: Size {
+    @added_to(other) == before.added_to(other) + Int(other == group)
+  }
+}
+
+// What's been added in and below `top`, among the first `count` groups.
+pub spec fn Turnover.added_within(self, groups: [Tally], top: Int, count: Size) -> Int {
+  range_list(0, count).sum(at => if plans.is_within(groups, at, top) { @added_to(at) } else { 0 })
+}
+
+// The same for the observations that are there now.
+pub spec fn observed_within(groups: [Tally], top: Int, count: Size) -> Int {
+  require count <= groups.size
+
+  range_list(0, count)
+    .sum(at => if plans.is_within(groups, at, top) { groups[at].observations } else { 0 })
 }
