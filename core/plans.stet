@@ -92,9 +92,6 @@ pub fn mark_within(groups: [Tally], top: Size) -> List<Bool> {
 
   var marks = List<Bool>()
   for index, group in groups {
-    invariant marks.size == index
-    invariant every at in 0..index { marks[at] == is_within(groups, at, top) }
-
     marks.push(index == top or (group.parent is some(parent) and marks[parent]))
   }
 

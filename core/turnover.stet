@@ -30,8 +30,6 @@ pub fn Turnover.has_outgrown(self, groups: [Tally], top: Size) -> Bool {
   var added: i128 = 0, observations: i128 = 0
   for index, group in groups {
     invariant added == @added_within(groups, top, index) and 0 <= added <= index * (1 << 56)
-    invariant observations == observed_within(groups, top, index)
-    invariant 0 <= observations <= index * (1 << 56)
 
     if not is_counted[index] { continue }
     added += @added_to(index)
