@@ -17,7 +17,8 @@
    or withdrawing, and resampling brings them to their right distribution for the observations.
 6. A forecast agrees with what drawing would really bring. Wherever it starts, a fit ends near a peak
    of the likelihood, and so with enough data finds the settings that made it, or else tells me that
-   it hasn't settled. README.md says what that check can miss.
+   it hasn't settled. README.md says what that check can miss. Neither a guess of mine nor data
+   that I've taken out decides what a fit finds.
 7. A category keeps its label until it disappears or I relabel it, so one word is never split into
    two categories.
 8. A group's settings only change when I set them or fit them.
@@ -27,7 +28,8 @@
     the limit), or fewer than one run or round, or it runs out of room.
 11. After a fit to data that such a process made, a range from 0.05 to 0.95 holds the outcome about
     nine times in ten. That's so for one group's forecast, for a plan's, and for the periods that a
-    target takes.
+    target takes. Where the data can't tell settings apart, the range widens to allow for them.
+    No range can then suit every source, and README.md gives the limit.
 12. Fitting and forecasting change no observation, label or identifier.
 13. I can add the package as README.md says, and release a program that uses any of its calls, with
     any type of label. That needs no edit to the package, no special option and no proofs of mine.
@@ -47,6 +49,7 @@
     observations and draws added in and below it since that fit outnumber half of the observations
     in and below it now. Settings that I gave, or that a fit left alone, never are. Asking changes
     nothing.
+21. A forecast takes about as long as plans for its two counts, whether or not anything was fitted.
 
 ## Other rules
 - A draw is a direct observation, and can be withdrawn like one.
@@ -60,9 +63,12 @@
 - All of a plan's draws count toward the 2^56, even those outside the counted group. Only that total
   is limited, so a plan with no draws may have any limit, and a limit of 0 any number of draws. A
   target may be any size.
-- A later fit carries on from an earlier one, unless the groups that share some settings have over
-  twice the uses that it saw. Then their settings are a guess again, which may be dropped. A group
-  that's been emptied since counts as one that it never saw, like one that's just been added.
+- A later fit carries on from an earlier one, for each set of groups that share their settings, if
+  at least half of their observations are in or below those whose fit isn't out of date. The others
+  in the set start from the largest such group's settings, and their requests are guessed again.
+  Otherwise the set's settings are a guess, which may be dropped.
+- If any observation has been taken back since the last fit, even settings that would carry on are
+  dropped, if (0.5, 1) predicts the observations much better.
 - Settings that a fit leaves alone count as exact, even if an earlier fit chose them.
 - Giving one group its settings doesn't narrow the other groups' error. They keep what the fit found
   when all were unknown.

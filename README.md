@@ -90,28 +90,36 @@ Shuffling isn't a cure: it left the chance of a word that only other groups have
 
 **If the process was seeded and has child groups, resample about 100 times afterwards, or `fit`.** The other groups' requests were guessed while the old data was there. If you're loading new data into the group, once after that is enough. A lone root needs no resampling, and nor does a process that only draws.
 
-**If the settings were fitted, load the new data and then `fit`.** Resampling isn't enough, since the settings describe the old data until you fit again. Forecasts allow for their error as before. That fit counts the group as one that it has never seen.
+**If the settings were fitted, load the new data and then `fit`.** Resampling isn't enough, since the settings describe the old data until you fit again. Forecasts allow for their error as before.
 
 ## Fits
 A fit searches for the settings with the highest likelihood, under a weak prior that counts for about three draws. It first walks at random among the settings and requests that could explain the data, and keeps 200 of those *scenarios* for forecasts. Then it climbs to a peak, which is what `settings` reports, and what draws, `probability`, `novelty` and `expected_new` use. For a lone root that peak is always the same, and with child groups it varies with the seed. A parent with a single child and no observations of its own is hard to tell apart from that child, so their settings vary most.
 
-**Your first guess doesn't decide the answer.** If it doesn't explain the counts, the fit drops it, and starts from (0.5, 1). This is the mean `new_to_group` for 200,000 draws, after five groups of 20,000 were fitted by depth, over twelve sets of data. The source's own forecast was 134. Here and below, the source's root has discount 0.5 and concentration 10, written (0.5, 10), and its other groups have (0.5, 5), unless others are given.
+**Your first guess doesn't decide the answer.** If it doesn't explain the counts, or predicts the observations worse than (0.5, 1) does, the fit drops it, and starts from (0.5, 1). This is the mean `new_to_group` for 200,000 draws, after five groups of 20,000 were fitted by depth, over twelve sets of data. The source's own forecast was 134. Here and below, the source's root has discount 0.5 and concentration 10, written (0.5, 10), and its other groups have (0.5, 5), unless others are given.
 
 | Start | (0.5, 1) | (0, 100000) | (0.5, 1000) | (0, 0.001) |
 |-|-:|-:|-:|-:|
-| Forecast | 136 | 136 | 136 | 136 |
-| Settled, of 12 | 9 | 12 | 12 | 10 |
+| Forecast | 137 | 137 | 138 | 137 |
+| Settled, of 12 | 11 | 11 | 10 | 11 |
+
+**Nor does a later guess, or data that you've taken out.** Settings whose fit is out of date are only a guess to the next fit. After any withdrawal, so are those that predict what's left worse than (0.5, 1) does. In a fit by depth, a new group starts from what was found for its level, unless most of that level's data is new. You needn't call `set_settings` for any of this. These are the second fits that slow/refits.stet makes, each judged by its mean for 200,000 draws.
+
+| After the first fit | Settled | Forecast over the source's |
+|-|-:|-:|
+| A child of 20,000 with the guess (0, 100000) joins ten of 5,000, by depth | 22 of 24 | 0.88 to 1.15 |
+| It joins three of 20,000 | 23 of 24 | 0.81 to 1.18 |
+| Three children's wrong text is emptied or withdrawn, and replaced, separately | 12 of 12 | 0.81 to 1.17 |
+| The same by depth | 10 of 12 | 0.82 to 1.09 |
 
 **If a fit returns `:unsettled`, call it again,** with more rounds if that keeps happening. It carries on from where it ended. The check compares each set of groups' requests in the first and the second half of the scenarios, and objects if they're more than 1.5 standard deviations apart. A fit of just a few rounds is too short to tell, and is unsettled however often you repeat it, unless there are no requests to guess, as for a lone root.
 - **It can miss** a drift that's slow beside the noise, a better peak that the walk never came near, and one group's drift among many that share their settings. It doesn't say whether a Pitman-Yor process suits your data at all.
-- So if you replace a fitted process's data with quite different data, call `set_settings` on its groups. The next fit then takes them as a guess, and not as progress to carry on from. An emptied group needs no such call.
 - It can object to a fit that's good, but whose walk was slow. Three groups of 20,000 from (0.8, 50), under (0.8, 100), were unsettled in 36 fits of 50, though their ranges held. With 400 rounds, all of 12 settled.
 - Groups that pass most of their draws up need many more rounds. Three of 20,000 from (0, 10000) were always unsettled after 100, and forecast twice the truth. They settled in 1,000.
 
 ## When to fit again
 **After replacing or outgrowing fitted data, fit again, and don't just resample.** Settings only change when you set or fit them, so the old ones shape every draw and forecast until then. One group that was fitted to the wrong text, emptied, reloaded and resampled forecast 190,219 new categories, where 136 was right.
 
-`is_fit_out_of_date(group)` is true exactly when the group's settings are fitted ones, and the observations and draws added in and below it since that fit outnumber half of the observations there now. Settings that you gave, or that a fit left alone, are never out of date. Asking changes nothing, and takes time in proportion to the number of groups in the process.
+`is_fit_out_of_date(group)` is true exactly when the group's settings are fitted ones, and the observations and draws added in and below it since that fit outnumber half of the observations there now. Settings that you gave, or that a fit left alone, are never out of date. Asking changes nothing, and takes time in proportion to the number of groups in the process: 80 microseconds for 50,000.
 - What's been added counts even if it has since been taken back.
 - Taking data out doesn't make a fit out of date if nothing was added. So fit again after taking out data that was wrong, whatever this call says.
 - Each group gets its own answer, though a forecast uses its ancestors' settings too.
@@ -119,16 +127,25 @@ A fit searches for the settings with the highest likelihood, under a weak prior 
 ## Forecasts
 After a fit, each run of a forecast takes one of its scenarios, so the mean and the quantiles allow for the error in the group's settings and in its ancestors'. Settings that you gave count as exact until a fit replaces them, and so do those that a fit leaves alone. `set_settings` makes that one group's exact again.
 
-This is how often the range from 0.05 to 0.95 held the outcome in 200 trials, where 180 is right. Each forecast was for ten times the group's observations. slow/ranges.stet prints this table, and slow/starts.stet the one above.
+This is how often the range from 0.05 to 0.95 held the outcome in 200 trials, where 180 is right. Each forecast was for ten times the group's observations. slow/ranges.stet prints this table, and slow/starts.stet the one for starts.
 
 | Data and fit | `new_to_group` | `fresh` | `new_to_group` with `:exact_settings` | Fits that settled |
 |-|-:|-:|-:|-:|
-| A lone root of 100 | 186 | 186 | 78 | 200 |
-| A lone root of 1,000 | 182 | 182 | 128 | 200 |
-| Three children of 100, separately | 190 | 188 | 84 | 200 |
-| Three children of 100, by depth | 176 | 180 | 135 | 200 |
-| Three children of 1,000, by depth | 178 | 175 | 151 | 200 |
-| A lone child of 1,000, separately | 178 | 178 | 74 | 174 |
+| A lone root of 100 | 182 | 182 | 82 | 200 |
+| A lone root of 1,000 | 186 | 186 | 121 | 200 |
+| Three children of 100, separately | 192 | 189 | 87 | 200 |
+| Three children of 100, by depth | 179 | 182 | 139 | 200 |
+| Three children of 1,000, by depth | 178 | 175 | 150 | 200 |
+| A lone child of 1,000, separately | 180 | 180 | 81 | 183 |
+
+**Many tiny groups can't tell a discount from a concentration,** and a long forecast depends on which it is. Pairs from (0.5, 5) look just like pairs from (0, 11), but 1,000 more draws bring twice as much. Ranges widen to allow for both, in plans and targets too. **No range can suit every source, though.** Where the data is silent, the prior decides, and it favors low discounts. So if the true discount is high, the range is often too low, and the fit still says `:settled`. It takes larger groups to tell them apart. slow/tiny_groups.stet prints these, for 1,000 draws in one child after a fit by depth.
+
+| Children | Their true settings | Range held | Mean range of `new_to_group` | Mean outcome |
+|-|-|-:|-:|-:|
+| 50,000 of 2 | (0.5, 5) | 40 of 40 | 25 to 95 | 53 |
+| 50,000 of 2 | (0, 11) | 33 of 40 | 25 to 95 | 27 |
+| 2,000 of 5 | (0.5, 5) | 93 of 100 | 36 to 68 | 53 |
+| 2,000 of 5 | (0.8, 50) | 60 of 100 | 96 to 141 | 139 |
 
 **Where a range still falls short.** These were measured by hand.
 - After an unsettled fit, it can be too narrow, or miss altogether.
@@ -150,18 +167,16 @@ By default both allow for the error in the fitted settings of the counted group,
 
 | Data | Plan | Target | Plan with `:exact_settings` | Target with `:exact_settings` |
 |-|-:|-:|-:|-:|
-| Three children of 100 | 180 | 188 | 102 | 147 |
-| Eight children of 1,000 | 185 | 171 | 142 | 174 |
+| Three children of 100 | 183 | 177 | 97 | 163 |
+| Eight children of 1,000 | 172 | 187 | 134 | 180 |
 
 ## Speed
-A draw, an observation or a withdrawal took under a microsecond in a tree of 111 groups with ten million observations, and a round of `fit` took 5 seconds. A whole fit of five groups of 20,000 takes 3.5 seconds, and one of small groups up to a second for each set of settings. The scenarios take about 6 KB for each fitted group, and twice that during the fit.
+A draw, an observation or a withdrawal took under a microsecond in a tree of 111 groups with ten million observations, and a round of `fit` took 5 seconds. A whole fit of five groups of 20,000 takes 3.5 seconds, and one of small groups up to a second for each set of settings. The scenarios take about 6 KB for each fitted group, and twice that during the fit. If a fit might keep your guess, or data was taken out since the last one, it first replays the observations on a copy of the counts. That takes less than one round, and memory for two copies and 16 bytes an observation.
 
 Emptying a group of a million draws took 30 ms, or 170 ms if nearly all were different. Listing its categories and withdrawing each observation took 1.3 to 2 times as long.
 
-With exact settings, a forecast takes about 50 ns for each simulated request to the root, in each of its runs (1,000 by default). After a fit, it counts long stretches of requests by a normal approximation, so a longer forecast takes little more time.
-
-**A plan or a target** counts long stretches by a normal approximation too, whether or not anything was fitted. Its time depends on these:
-- The runs, times the groups that the draws reach, in and below the counted group and on its way to the root. Each takes up to a few hundred microseconds in a run, which grows only with the logarithm of its draws. 1,000 runs of a million draws in each of 1,000 groups took 44 seconds.
+**A forecast, a plan or a target** counts long stretches by a normal approximation, whether or not anything was fitted. A forecast is as quick as a plan for that one group: 10^8 draws in a small fitted group with a long tail took 0.2 seconds. Their time depends on these:
+- The runs (1,000 by default), times the groups that the draws reach, in and below the counted group and on its way to the root. Each takes up to a few hundred microseconds in a run, which grows only with the logarithm of its draws. 1,000 runs of a million draws in each of 1,000 groups took 44 seconds.
 - For a group other than the root, how much its ancestors already hold. Each request that picks one of their old categories is simulated, and there can be several for each use that they have.
 - For a target, the logarithm of the periods that it takes, or of the limit in a run that doesn't reach it. A run that reaches it takes the same steps under any higher limit.
 
@@ -180,12 +195,13 @@ These hold after every call that returns. They're rules about counts and limits.
 - A category keeps its label until it disappears, or `set_label` gives it another. `find` and `label` agree with each other.
 - Only `set_settings` and `fit` change a group's settings, and `set_settings` changes no other group's, and no counts.
 - The scenarios that let a forecast allow for a fit's error come only from `fit`, and stay as they are until the next one. The exception is `set_settings`, which drops that one group's. The next fit may drop any group's, as it does for one that's still empty and shares its settings with no other.
+- `is_fit_out_of_date` is true exactly when the group has a fit's scenarios, and what's been added in and below it outnumbers half of the observations there. Each draw or observation adds one to its own group's count of those, a fit sets every count to 0, and no other call changes one. Which groups a fit gives scenarios to is only tested.
 - `categories` lists each category that the group uses once, with the most used first, and the oldest first among equals.
 - The weights that a draw uses to pick among a group's categories always match its current counts.
 - Each run of a forecast brings between 0 and `draws` new categories. Each run of a plan brings between 0 and the planned draws in and below the counted group.
 - A run that reaches a target does so within the limit, and never with fewer draws in and below the counted group than the target. For a target of 0, every run takes 0 periods.
 
-**Panics.** Drawing, observing, withdrawing, emptying, labeling, resampling and forecasting, for a group, a plan or a target, are proved not to panic. In the other calls, the package's own indexes and arithmetic are proved safe. That leaves these:
+**Panics.** Drawing, observing, withdrawing, emptying, labeling, resampling, asking whether a fit is out of date, and forecasting, for a group, a plan or a target, are proved not to panic. In the other calls, the package's own indexes and arithmetic are proved safe. That leaves these:
 - A group that isn't in the process, a quantile's fraction outside 0 to 1, a negative number of draws, `target` or `limit`, over 2^56 draws in all (counting every period up to the limit), or `runs` or `rounds` below 1. Those are checked on every call.
 - Running out of memory, or a count passing 2^56.
 - `fit` panics if its search has an empty range or ends on settings that aren't valid. That neither happens is only tested.
@@ -196,11 +212,12 @@ These proofs are checked for labels of Int, Text or one small record, and not fo
 - The chances. Draws, observations, withdrawals, emptying and resampling are compared with the exact distribution of a plain model, for five draws on a tree of three levels. Over 60,000 draws, how often categories come is compared with `probability` and `novelty`.
 - That 100 resamples bring a seeded process's chances to within 5% of the source's, on average. That's for two of a group's chances, in three groups of 20,000 observations that are seeded in four ways.
 - Which of the refusals a call gives. Generated runs of calls are compared with a plain list of observations, labels and settings.
-- Forecasts are compared with real draws, and `expected_new` with a step-by-step mean and with values worked out to 400 digits.
+- Which groups' fits are out of date. Generated runs of calls are compared with a plain list of what's been added.
+- Forecasts are compared with real draws, and with a slow model that follows every request. For drawn processes, one may take at most twice the random numbers that plans for its two counts do. `expected_new` is compared with a step-by-step mean and with values worked out to 400 digits.
 - Plans and targets are compared with worked cases, with real draws in a tree of four levels, with `forecast`, and with each other. Other tests check that a plan's order and splits don't matter, that periods aren't rounded, that a higher limit takes no more random numbers, and which groups' error widens a range.
 - Fits are compared with a grid of other settings, and with the settings that made the data, in trees of one, two and three levels. For two small groups, they're compared with the nearest peak of the exact likelihood.
-- That a fit's start doesn't matter, for large groups and drawn guesses, or for a group that was fitted to the wrong text and emptied, and that a fit that's on its way says so. Its splits, merges and redrawn settings are compared with their exact distributions.
-- That ranges hold after a fit. They're compared with real outcomes for a lone root, and for short fits of trees of two and three levels, where a plan's and a target's are too. Each group on the way to the root has to widen them by its own error. The full measurements are in slow/, which the gate doesn't run.
+- That a fit's start doesn't matter, in trees of two levels. That's for drawn guesses, given before or after a fit, and for four kinds of wrong text that were fitted and taken out. Other tests check that a right guess is kept, and that a fit that's on its way says so, and carries on. Its splits, merges and redrawn settings are compared with their exact distributions, and a few hundred redraws have to cover the likely discounts of up to 30,000 tiny groups.
+- That ranges hold after a fit. They're compared with real outcomes for a lone root, and for short fits of trees of two and three levels, where a plan's and a target's are too. Each group on the way to the root has to widen them by its own error, and after a fit of 20,000 pairs they have to allow for three sources that look alike. The full measurements are in slow/, which the gate doesn't run.
 - That a process that was never fitted keeps its forecast for a given seed.
-- A million draws, a chain of 10,000 groups, and a plan and a target of 2^56 draws are run through the built package. Emptying a group of a million draws has to take under 2 seconds there.
+- A million draws, a chain of 10,000 groups, and a plan and a target of 2^56 draws are run through the built package. Emptying a group of a million draws has to take under 2 seconds there, and each of six forecasts of 10^6 to 2^56 draws under 5.
 - That a new program can add the package, and be released. test/install.sh, which the gate runs, adds it, and checks the example above and a program that makes every call. test/release.sh, which the gate also runs, releases that program. It reuses the machine's earlier proofs, so it takes a few seconds, or about a minute the first time. slow/install.sh starts without them, as a user does, and releases both programs and the demo, with twelve types of label. Run that from this folder after changing pitmanyor.stet or core/.

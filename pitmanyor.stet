@@ -531,6 +531,7 @@ pub fn Process.resample(edit self, edit rng: Rng) {
 // Gives every group the settings that best explain the observations, as nearly as sampling can.
 // Settings that the data says nothing about, as with fewer than two observations in or below their
 // groups, stay as they are. The others are only a first guess, which is dropped if it's far off.
+// So are those that were fitted to data that has since been replaced or taken out.
 // A fit also redraws the requests, as `resample` does. If it returns `:unsettled`, call it again,
 // perhaps with more rounds, and it carries on from where it ended.
 pub fn Process.fit(
