@@ -95,14 +95,14 @@ Shuffling isn't a cure: it left the chance of a word that only other groups have
 ## Fits
 A fit searches for the settings with the highest likelihood, under a weak prior that counts for about three draws. It first walks at random among the settings and requests that could explain the data, and keeps 200 of those *scenarios* for forecasts. Then it climbs to a peak, which is what `settings` reports, and what draws, `probability`, `novelty` and `expected_new` use. For a lone root that peak is always the same, and with child groups it varies with the seed. A parent with a single child and no observations of its own is hard to tell apart from that child, so their settings vary most.
 
-**Your first guess doesn't decide the answer.** If it doesn't explain the counts, or predicts the observations worse than (0.5, 1) does, the fit drops it, and starts from (0.5, 1). This is the mean `new_to_group` for 200,000 draws, after five groups of 20,000 were fitted by depth, over twelve sets of data. The source's own forecast was 134. Here and below, the source's root has discount 0.5 and concentration 10, written (0.5, 10), and its other groups have (0.5, 5), unless others are given.
+**Your first guess doesn't decide the answer.** If it doesn't explain the counts, or predicts the observations much worse than (0.5, 1) does, the fit drops it, and starts from (0.5, 1). This is the mean `new_to_group` for 200,000 draws, after five groups of 20,000 were fitted by depth, over twelve sets of data. The source's own forecast was 134. Here and below, the source's root has discount 0.5 and concentration 10, written (0.5, 10), and its other groups have (0.5, 5), unless others are given.
 
 | Start | (0.5, 1) | (0, 100000) | (0.5, 1000) | (0, 0.001) |
 |-|-:|-:|-:|-:|
 | Forecast | 137 | 137 | 138 | 137 |
 | Settled, of 12 | 11 | 11 | 10 | 11 |
 
-**Nor does a later guess, or data that you've taken out.** Settings whose fit is out of date are only a guess to the next fit. After any withdrawal, so are those that predict what's left worse than (0.5, 1) does. In a fit by depth, a new group starts from what was found for its level, unless most of that level's data is new. You needn't call `set_settings` for any of this. These are the second fits that slow/refits.stet makes, each judged by its mean for 200,000 draws.
+**Nor does a later guess, or data that you've taken out.** Settings whose fit is out of date are only a guess to the next fit. If anything has been taken out, it also drops any settings that predict what's left much worse than (0.5, 1) does. In a fit by depth, a new group starts from what was found for its level, unless most of that level's data is new. You needn't call `set_settings` for any of this. These are the second fits that slow/refits.stet makes, each judged by its mean for 200,000 draws.
 
 | After the first fit | Settled | Forecast over the source's |
 |-|-:|-:|
