@@ -1,21 +1,25 @@
 // Checks which plans, targets and groups are the caller's mistake, and so panic.
 
-import pitmanyor { Group, Settings, root }
-import random
+import pitmanyor { Group, Process, Settings, root }
+import random { Rng }
 import sim
 import tasks
 import ./futures { Services }
 
-fn plan_panics(plan: [(Group, Int)], group: Group, runs: Int = 1) -> Bool {
+// Whether a call panics, when it's made on a new process of services.
+fn panics(call: fn(edit Process<Text>, edit Rng)) -> Bool {
   sim.allow_panics(1)
-  process = Services.new().process
   tasks.isolated(() => {
-    var rng = random.new(1)
-    _ = process.forecast_plan(plan, group, edit rng, runs)
+    var rng = random.new(1), process = Services.new().process
+    call(edit process, edit rng)
     false
   }) catch _ {
     true
   }
+}
+
+fn plan_panics(plan: [(Group, Int)], group: Group, runs: Int = 1) -> Bool {
+  panics((edit process, edit rng) => _ = process.forecast_plan(plan, group, edit rng, runs))
 }
 
 fn target_panics(
@@ -25,15 +29,9 @@ fn target_panics(
   limit: Int,
   runs: Int = 1,
 ) -> Bool {
-  sim.allow_panics(1)
-  process = Services.new().process
-  tasks.isolated(() => {
-    var rng = random.new(1)
+  panics((edit process, edit rng) => {
     _ = process.time_to_target(plan, group, target, limit, edit rng, runs)
-    false
-  }) catch _ {
-    true
-  }
+  })
 }
 
 test "a stranger or a negative number is a mistake, even where it couldn't change the answer" {
@@ -57,14 +55,7 @@ test "so are over 2^56 draws, in all the groups and periods" {
 }
 
 fn emptying_panics(group: Group) -> Bool {
-  sim.allow_panics(1)
-  tasks.isolated(() => {
-    var rng = random.new(1), process = Services.new().process
-    process.empty_group(group, edit rng)
-    false
-  }) catch _ {
-    true
-  }
+  panics((edit process, edit rng) => _ = process.empty_group(group, edit rng))
 }
 
 test "emptying a stranger is a mistake, and emptying any group of the process isn't" {
@@ -74,8 +65,7 @@ test "emptying a stranger is a mistake, and emptying any group of the process is
 }
 
 fn asking_panics(group: Group) -> Bool {
-  sim.allow_panics(1)
-  tasks.isolated(() => Services.new().process.is_fit_out_of_date(group)) catch _ { true }
+  panics((edit process, edit _rng) => _ = process.is_fit_out_of_date(group))
 }
 
 test "so is asking whether a stranger's fit is out of date" {
