@@ -1,8 +1,5 @@
 import random
-
-fn usual() -> Settings {
-  Settings.new(0.5, 1.0) catch _ { panic("these settings are valid") }
-}
+import ./tests/helpers { picked, usual }
 
 test "groups form a tree under the root, and each has its own settings" {
   var process = Process<Text>.new(usual())
@@ -237,8 +234,6 @@ test "it agrees with a plain list of observations" (seed: u8, steps: List<Step>)
     expect groups.map(group => process.settings(group)) == in_force
   }
 }
-
-fn picked<T: Copy>(items: [T], pick: u8) -> T { items[Int(pick) % items.size] }
 
 fn is_observed(observed: [(Group, Category)], category: Category) -> Bool {
   observed.any(((_, seen)) => seen == category)

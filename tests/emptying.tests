@@ -3,17 +3,7 @@
 import pitmanyor { Counts, Group, Process, Settings, root }
 import random { Rng }
 import ../core/frequencies { expect_frequency }
-
-fn usual() -> Settings {
-  Settings.new(0.5, 1.0) catch _ { panic("these settings are valid") }
-}
-
-// Returns a root, and its two children.
-fn siblings() -> (Process<Text>, Group, Group) {
-  var process = Process<Text>.new(usual())
-  (a, b) = (process.add_group(root, usual()), process.add_group(root, usual()))
-  (process, a, b)
-}
+import ./helpers { siblings, usual }
 
 fn observe_words(edit process: Process<Text>, group: Group, text: Str, edit rng: Rng) {
   for word in text.words() { process.observe(group, word, edit rng) }

@@ -2,7 +2,7 @@
 
 import pitmanyor { Assuming, Estimate, Group, Process, Settings, root }
 import random
-import ./futures { expect_quantiles, outcomes_of }
+import ./helpers { expect_quantiles, outcomes_of }
 import ./trials { Trial }
 
 // Returns a fitted process with 100 observations in each lowest group, and the first of those.

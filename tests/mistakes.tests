@@ -4,7 +4,7 @@ import pitmanyor { Group, Process, Settings, root }
 import random { Rng }
 import sim
 import tasks
-import ./futures { Services }
+import ./helpers { Services }
 
 // Whether a call panics, when it's made on a new process of services.
 fn panics(call: fn(edit Process<Text>, edit Rng)) -> Bool {

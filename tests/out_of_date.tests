@@ -2,6 +2,7 @@
 
 import pitmanyor { Group, Process, Settings, Sharing, root }
 import random
+import ./helpers { picked }
 import ./trials { Trial }
 
 fn out_of_date(process: Process<Int>) -> List<Group> {
@@ -129,5 +130,3 @@ test "it agrees with a plain list of what's been added" (seed: u8, steps: List<S
     })
   }
 }
-
-fn picked(groups: [Group], pick: u8) -> Group { groups[Int(pick) % groups.size] }

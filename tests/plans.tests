@@ -2,7 +2,7 @@
 
 import pitmanyor { Assuming, Estimate, Group, Process, Settings, root }
 import random
-import ./futures { Services, case_runs, expect_quantiles, mixed_tree, outcomes_of }
+import ./helpers { Services, case_runs, expect_quantiles, mixed_tree, outcomes_of, siblings }
 
 fn brings(
   process: Process<Text>,
@@ -24,9 +24,7 @@ fn summary(estimate: Estimate) -> (F64, List<Int>) {
 }
 
 test "a category that two groups meet counts once" {
-  usual = Settings.new(0.5, 1.0)
-  var process = Process<Text>.new(usual)
-  (a, b) = (process.add_group(root, usual), process.add_group(root, usual))
+  (process, a, b) = siblings()
   in_all = brings(process, [(a, 1), (b, 1)], root)
   expect in_all.mean().is_near(1.75, 0.01)
   expect in_all.quantile(0.1) == 1 and in_all.quantile(0.5) == 2

@@ -2,7 +2,7 @@
 
 import pitmanyor { Group, Process, Settings, Wait, root }
 import random
-import ./futures { Services, case_runs, expect_quantiles, mixed_tree }
+import ./helpers { Services, case_runs, expect_quantiles, mixed_tree }
 
 fn wait_for(
   process: Process<Text>,

@@ -1,19 +1,34 @@
-// Processes and comparisons that the tests of plans and of targets share.
+// Small processes and helpers that several files of tests share. It has no tests of its own.
 
 import pitmanyor { Estimate, Group, Process, Settings, root }
 import random
 
+// This many runs bring a mean or a share to within 0.01 of one that was worked out by hand.
 pub const case_runs = 100_000
 
-// The ticket's tree, in which Region and Idle are the root's children, and A and B are Region's.
+pub fn usual() -> Settings {
+  Settings.new(0.5, 1.0) catch _ { panic("these settings are valid") }
+}
+
+// The item that a generated number stands for.
+pub fn picked<T: Copy>(items: [T], pick: u8) -> T { items[Int(pick) % items.size] }
+
+// Returns a root, and its two children.
+pub fn siblings() -> (Process<Text>, Group, Group) {
+  var process = Process<Text>.new(usual())
+  (a, b) = (process.add_group(root, usual()), process.add_group(root, usual()))
+  (process, a, b)
+}
+
+// `region` and `idle` are the root's children, and `a` and `b` are the region's. Only the root has
+// observations.
 pub data Services { process: Process<Text>, region: Group, idle: Group, a: Group, b: Group }
 
 pub fn Services.new() -> Services {
-  usual = Settings.new(0.5, 1.0)
-  var rng = random.new(1), process = Process<Text>.new(usual)
+  var rng = random.new(1), process = Process<Text>.new(usual())
   for word in ["a", "a", "a", "b"] { process.observe(root, word, edit rng) }
-  (region, idle) = (process.add_group(root, usual), process.add_group(root, usual))
-  (a, b) = (process.add_group(region, usual), process.add_group(region, usual))
+  (region, idle) = (process.add_group(root, usual()), process.add_group(root, usual()))
+  (a, b) = (process.add_group(region, usual()), process.add_group(region, usual()))
   Services { process, region, idle, a, b }
 }
 
