@@ -45,6 +45,14 @@ fn main() {
   Console.print("The next is: {words.label(next) else "a new word"}")
 }
 ```
+It prints:
+```text
+100 more words bring 11 to 50 new ones
+A day's reading brings 18 to 72 in all
+The chance of 50 more within a year is 0.98
+The median wait is 2 days
+The next is: or
+```
 demo/main.stet is a longer example.
 
 ## Calls

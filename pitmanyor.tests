@@ -1,5 +1,5 @@
 import random
-import ./tests/helpers { picked, usual }
+import ./tests/helpers { picked, siblings, usual }
 
 test "groups form a tree under the root, and each has its own settings" {
   var process = Process<Text>.new(usual())
@@ -316,4 +316,35 @@ test "the categories expected from one draw are its chance of being new" {
   for word in ["to", "be", "or", "not", "to", "be"] { process.observe(root, word, edit rng) }
   expect process.expected_new(0) == 0.0
   expect process.expected_new(1).is_near(process.novelty(root), 1e-15)
+}
+
+test "the categories expected of the root follow from its children's requests" (seed: u8) {
+  var rng = random.new(seed)
+  var (process, a, b) = siblings()
+  for child in [a, b] { process.observe(child, "x", edit rng) }
+  expect process.totals(root) == Counts { observations: 0, uses: 2, requests: 1 }
+  expect process.expected_new(1).is_near(0.5, 1e-15)
+  expect process.expected_new(2).is_near(0.9375, 1e-15)
+}
+
+test "changing a copy of a process leaves the original as it was" (seed: u8) {
+  var rng = random.new(seed)
+  var (original, a, b) = siblings()
+  for child in [a, b] { original.observe(child, "x", edit rng) }
+  y = original.observe(a, "y", edit rng)
+
+  var changed = copy original
+  changed.withdraw(a, "y", edit rng)
+  expect changed.probability(a, y) == 0.0 and changed.probability(root, y) == 0.0
+  expect changed.counts(a, y) == Counts { observations: 0, uses: 0, requests: 0 }
+  expect original.has(y) and original.find("y") == y
+
+  late = changed.add_group(root, usual())
+  expect changed.has_group(late) and not original.has_group(late)
+}
+
+test "a refusal says why" {
+  expect "{Refusal.unknown_category}" == "the category has disappeared, or never existed"
+  expect "{Refusal.not_observed}" == "the group has no observation of that category"
+  expect "{Refusal.label_taken}" == "another category has that label"
 }

@@ -9,6 +9,15 @@ test "a concentration is finite, and more than minus the discount" {
   expect Settings.new(0.0, 0.0) fails :concentration
 }
 
+test "settings that are refused say why, and a bad discount comes first" {
+  (discount, concentration, reason) = each(
+    (1.0, -5.0, "the discount must be at least 0 and less than 1"),
+    (0.5, -0.5, "the concentration must be finite, and more than minus the discount"),
+  )
+  expect Settings.new(discount, concentration) fails _
+  _ = Settings.new(discount, concentration) catch refusal { expect "{refusal}" == reason }
+}
+
 test "the first draw always opens a cluster" {
   expect Settings.new(0.5, each(-0.25, 0.0, 3.0)).opening_chance(0, 0) == 1.0
 }

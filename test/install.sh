@@ -14,10 +14,16 @@ makes_every_call() {
 # An allow note in the package doesn't reach a user's calls.
 has_no_warning() { use_program "$1" && ! stet check 2>&1 | grep -E 'warning|error'; }
 
+prints_as_shown() {
+  use_program "$work/example.stet" && stet run >"$work/printed" || return
+  readme_block text | diff - "$work/printed"
+}
+
 check "user/every_call.stet makes every call" makes_every_call
 
 start_without_proofs
 add_to_new_program
 check "no call gets a warning" has_no_warning "$package/user/every_call.stet"
 check "nor does README.md's example" has_no_warning "$work/example.stet"
+check "the example prints what README.md shows" prints_as_shown
 exit $failed

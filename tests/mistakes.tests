@@ -1,4 +1,4 @@
-// Checks which plans, targets and groups are the caller's mistake, and so panic.
+// Checks which plans, targets, groups and quantiles are the caller's mistake, and so panic.
 
 import pitmanyor { Group, Process, Settings, root }
 import random { Rng }
@@ -72,4 +72,16 @@ test "so is asking whether a stranger's fit is out of date" {
   var process = Services.new().process
   expect not process.all_groups().any(asking_panics)
   expect asking_panics(process.add_group(root, Settings.new(0.5, 1.0)))
+}
+
+test "so is a quantile's fraction that's outside 0 to 1" {
+  (fraction, is_mistake) =
+    each((0.0, false), (1.0, false), (1.5, true), (-0.1, true), (F64.nan(), true))
+  expect is_mistake == panics((edit process, edit rng) => {
+    _ = process.forecast(root, 1, edit rng).fresh.quantile(fraction)
+  })
+
+  expect is_mistake == panics((edit process, edit rng) => {
+    _ = process.time_to_target([(root, 1)], root, 1, 1, edit rng).quantile(fraction)
+  })
 }

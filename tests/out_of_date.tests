@@ -1,8 +1,8 @@
 // Checks when a group's fit is said to be out of date.
 
 import pitmanyor { Group, Process, Settings, Sharing, root }
-import random
-import ./helpers { picked }
+import random { Rng }
+import ./helpers { picked, usual }
 import ./trials { Trial }
 
 fn out_of_date(process: Process<Int>) -> List<Group> {
@@ -46,6 +46,38 @@ test "a fit is out of date once over half of the data is new, but given settings
   late = process.add_group(root, start)
   for n in 0..10 { process.observe(late, n, edit rng) }
   expect out_of_date(process) == [root]
+}
+
+// A fitted root, and its only child, which has 50 observations.
+fn fitted_child(edit rng: Rng) -> (Process<Int>, Group) {
+  var process = Process<Int>.new(usual())
+  child = process.add_group(root, usual())
+  for n in 0..50 { process.observe(child, n.isqrt(), edit rng) }
+  process.fit(edit rng)
+  (process, child)
+}
+
+test "what's been added counts even if it's withdrawn again" {
+  var rng = random.new(1)
+  var (process, child) = fitted_child(edit rng)
+  label = each(0, 99)
+  for _ in 0..26 {
+    expect out_of_date(process).is_empty()
+    process.observe(child, label, edit rng)
+    process.withdraw(child, label, edit rng)
+  }
+
+  expect out_of_date(process) == [root, child]
+}
+
+test "taking data out alone never makes a fit out of date" {
+  var rng = random.new(1)
+  var (process, child) = fitted_child(edit rng)
+  process.empty_group(child, edit rng)
+  expect out_of_date(process).is_empty()
+
+  process.observe(child, 0, edit rng)
+  expect out_of_date(process) == [root, child]
 }
 
 // A step's first number picks a group, and its second a label.

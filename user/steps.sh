@@ -9,7 +9,12 @@ every_call_input="0.5 2 0.95 4 50 3 100 20"
 # A user has none of this machine's proofs, and one of those could hide a failure.
 start_without_proofs() { export STET_CACHE="$work/cache"; }
 
-awk '/^```/ { is_code = ($0 == "```stet"); next } is_code' README.md >"$work/example.stet"
+# readme_block LANGUAGE: prints README.md's block of code in that language.
+readme_block() {
+  awk -v fence='```'"$1" '/^```/ { is_code = ($0 == fence); next } is_code' "$package/README.md"
+}
+
+readme_block stet >"$work/example.stet"
 
 # check WHAT COMMAND…: if the command fails, shows what it printed, and carries on.
 check() {
