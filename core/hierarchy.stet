@@ -15,6 +15,20 @@ pub fn add_group(edit groups: List<Tally>, parent: Size, settings: Settings) {
   groups.push(Tally.new(parent, settings))
 }
 
+// For each group, whether it's `top` or descends from it.
+pub fn mark_within(groups: [Tally], top: Size) -> List<Bool> {
+  proved require is_tree(groups)
+  claim result.size == groups.size
+  claim every at in 0..groups.size { result[at] == is_within(groups, at, top) }
+
+  var marks = List<Bool>()
+  for index, group in groups {
+    marks.push(index == top or (group.parent is some(parent) and marks[parent]))
+  }
+
+  marks
+}
+
 // Takes a number for each group, and adds to it those of all the groups below.
 pub fn add_up(groups: [Tally], own: [F64]) -> List<F64> {
   proved require is_tree(groups) and own.size == groups.size
@@ -266,6 +280,17 @@ pub spec fn is_tree(groups: [Tally]) -> Bool {
   groups.size > 0 and every index, group in groups {
     if group.parent is some(parent) { parent < index } else { index == 0 }
   }
+}
+
+// Whether a group is `top`, or descends from it.
+pub spec fn is_within(groups: [Tally], group: Int, top: Int) -> Bool {
+  decreases max(group, 0)
+
+  group == top
+    or (0 <= group < groups.size
+      and groups[group].parent is some(parent)
+      and parent < group
+      and is_within(groups, parent, top))
 }
 
 // How many requests for this category a group's children have passed up. Each of their clusters

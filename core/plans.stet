@@ -47,7 +47,7 @@ pub fn Branch.of(groups: [Tally], plan: [Line], counted: Size) -> Branch {
   claim result.is_among(groups.size)
   claim result.draws == draws_within(groups, plan, counted) and result.draws <= total_of(plan)
 
-  is_counted = mark_within(groups, counted)
+  is_counted = hierarchy.mark_within(groups, counted)
   var planned = List.filled(groups.size, 0), total = 0
   for at, (group, draws) in plan {
     invariant planned.size == groups.size and planned.sum() == total
@@ -84,20 +84,6 @@ pub fn Branch.alone(group: Size, draws: Size) -> Branch {
   Branch { members: [Member { group, draws, parent: 0 }], draws }
 }
 
-// For each group, whether it's `top` or descends from it.
-pub fn mark_within(groups: [Tally], top: Size) -> List<Bool> {
-  proved require hierarchy.is_tree(groups)
-  claim result.size == groups.size
-  claim every at in 0..groups.size { result[at] == is_within(groups, at, top) }
-
-  var marks = List<Bool>()
-  for index, group in groups {
-    marks.push(index == top or (group.parent is some(parent) and marks[parent]))
-  }
-
-  marks
-}
-
 pub spec fn Branch.is_among(self, groups: Int) -> Bool {
   every member in @members { member.group < groups }
 }
@@ -111,16 +97,5 @@ pub spec fn total_of(plan: [Line]) -> Int { plan.sum(line => line.1) }
 
 // The planned draws in and below a group.
 pub spec fn draws_within(groups: [Tally], plan: [Line], top: Int) -> Int {
-  plan.sum(line => if is_within(groups, line.0, top) { line.1 } else { 0 })
-}
-
-// Whether a group is `top`, or descends from it.
-pub spec fn is_within(groups: [Tally], group: Int, top: Int) -> Bool {
-  decreases max(group, 0)
-
-  group == top
-    or (0 <= group < groups.size
-      and groups[group].parent is some(parent)
-      and parent < group
-      and is_within(groups, parent, top))
+  plan.sum(line => if hierarchy.is_within(groups, line.0, top) { line.1 } else { 0 })
 }

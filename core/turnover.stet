@@ -1,7 +1,6 @@
 // Counts the observations that have come and gone since the last fit.
 
 import ./hierarchy
-import ./plans
 import ./tally { Tally, out_of_room }
 
 // `seen` is how many the fit saw in all. `added` stops at the last group that has had any.
@@ -26,7 +25,7 @@ pub fn Turnover.has_outgrown(self, groups: [Tally], top: Size) -> Bool {
   claim result
     == (2 * @added_within(groups, top, groups.size) > observed_within(groups, top, groups.size))
 
-  is_counted = plans.mark_within(groups, top)
+  is_counted = hierarchy.mark_within(groups, top)
   var added: i128 = 0, observations: i128 = 0
   for index, group in groups {
     invariant added == @added_within(groups, top, index) and 0 <= added <= index * (1 << 56)
@@ -61,7 +60,8 @@ pub spec fn Turnover.has_one_more(self, before: Turnover, group: Size) -> Bool {
 
 // What's been added in and below `top`, among the first `count` groups.
 pub spec fn Turnover.added_within(self, groups: [Tally], top: Int, count: Size) -> Int {
-  range_list(0, count).sum(at => if plans.is_within(groups, at, top) { @added_to(at) } else { 0 })
+  range_list(0, count)
+    .sum(at => if hierarchy.is_within(groups, at, top) { @added_to(at) } else { 0 })
 }
 
 // The same for the observations that are there now.
@@ -69,5 +69,5 @@ pub spec fn observed_within(groups: [Tally], top: Int, count: Size) -> Int {
   require count <= groups.size
 
   range_list(0, count)
-    .sum(at => if plans.is_within(groups, at, top) { groups[at].observations } else { 0 })
+    .sum(at => if hierarchy.is_within(groups, at, top) { groups[at].observations } else { 0 })
 }
