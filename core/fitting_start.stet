@@ -24,8 +24,8 @@ fn choose_start(
 
   if has_fixed_clusters(groups) { return }
   observed = observed_within(groups)
-  added = hierarchy.add_up(groups, List.filled_by(groups.size, at => F64(turnover.added_to(at))))
-  is_fitted = List.filled_by(groups.size, at => earlier.has(at) and added[at] <= observed[at] / 2.0)
+  is_outgrown = turnover.mark_outgrown(groups)
+  is_fitted = List.filled_by(groups.size, at => earlier.has(at) and not is_outgrown[at])
 
   // A pool carries on, settled or not, if groups whose fit is up to date have half of its data.
   var guessed = List<List<Size>>()

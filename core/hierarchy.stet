@@ -7,6 +7,9 @@ import random { Rng }
 import ./settings { Settings }
 import ./tally { Category, Source, Tally }
 
+// A count that's been added up over any number of groups.
+pub type Total = i128 where 0 <= it <= 1 << 112
+
 pub fn add_group(edit groups: List<Tally>, parent: Size, settings: Settings) {
   proved require is_balanced(groups) and parent < groups.size
   claim is_balanced(groups)
@@ -37,6 +40,29 @@ pub fn add_up(groups: [Tally], own: [F64]) -> List<F64> {
   var totals = copy own
   for index, group in reverse groups {
     if group.parent is some(parent) { totals[parent] += totals[index] }
+  }
+
+  totals
+}
+
+// The same for counts, which it adds up exactly.
+pub fn count_within(groups: [Tally], own: [Size]) -> List<Total> {
+  proved require is_tree(groups) and own.size == groups.size
+  claim result.size == groups.size
+  claim every top in 0..groups.size { result[top] == sum_within(groups, own, top, groups.size) }
+
+  var totals = own.map(count => Total(count))
+  proof sum_bounds(own, count => count, 0, 1 << 56)
+  for index, group in reverse groups {
+    invariant totals.size == groups.size and totals[..index].sum() <= groups.size * (1 << 56)
+    invariant every top in 0..groups.size {
+      sum_within(groups, own, top, groups.size)
+        == if top < index { sum_within(groups, totals, top, index) } else { totals[top] }
+    }
+
+    spec before = totals
+    if group.parent is some(parent) { totals[parent] += totals[index] }
+    proof sums_after_passing_up(groups, before, totals, index)
   }
 
   totals
@@ -291,6 +317,13 @@ pub spec fn is_within(groups: [Tally], group: Int, top: Int) -> Bool {
       and groups[group].parent is some(parent)
       and parent < group
       and is_within(groups, parent, top))
+}
+
+// Adds up the numbers of the groups in and below `top`, among the first `count` groups.
+pub spec fn sum_within(groups: [Tally], numbers: [Int], top: Int, count: Int) -> Int {
+  require 0 <= count <= numbers.size
+
+  range_list(0, count).sum(at => if is_within(groups, at, top) { numbers[at] } else { 0 })
 }
 
 // How many requests for this category a group's children have passed up. Each of their clusters

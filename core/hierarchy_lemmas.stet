@@ -110,3 +110,31 @@ proof fn unobserved_is_unused(groups: [Tally], first: Int, category: Category) {
     prove requests_to(groups, first, category) == 0
   }
 }
+
+// Moving the last group's number to its parent keeps the sum in and below each earlier group.
+proof fn sums_after_passing_up(groups: [Tally], before: [Int], after: [Int], last: Int) {
+  require is_tree(groups) and 0 <= last < groups.size and before.size == groups.size
+  require after
+    == if groups[last].parent is some(parent) {
+      before.with_item_at(parent, before[parent] + before[last])
+    } else {
+      before
+    }
+
+  claim sum_within(groups, before, last, last + 1) == before[last] by {
+    prove every at in 0..last { not is_within(groups, at, last) }
+  }
+
+  claim every top in 0..last {
+    sum_within(groups, after, top, last) == sum_within(groups, before, top, last + 1)
+  } by {
+    if groups[last].parent is some(parent) {
+      sum_differs_at(
+        range_list(0, last),
+        parent,
+        at => if is_within(groups, at, top) { before[at] } else { 0 },
+        at => if is_within(groups, at, top) { after[at] } else { 0 },
+      )
+    }
+  }
+}

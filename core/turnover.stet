@@ -1,6 +1,6 @@
 // Counts the observations that have come and gone since the last fit.
 
-import ./hierarchy
+import ./hierarchy { Total }
 import ./tally { Tally, out_of_room }
 
 // `seen` is how many the fit saw in all. `added` stops at the last group that has had any.
@@ -19,11 +19,14 @@ pub fn Turnover.add(edit self, group: Size) {
   @added[group] = Size.of(@added[group] + 1) else out_of_room()
 }
 
-// Whether what's been added in and below a group outnumbers half of the observations there now.
+// The rule for when data has outgrown a fit: what's been added since outnumbers half of the
+// observations that are there now.
+fn outgrows(added: Total, observations: Total) -> Bool { 2 * added > observations }
+
+// Whether the data in and below a group has outgrown the fit.
 pub fn Turnover.has_outgrown(self, groups: [Tally], top: Size) -> Bool {
   proved require hierarchy.is_tree(groups) and top < groups.size
-  claim result
-    == (2 * @added_within(groups, top, groups.size) > observed_within(groups, top, groups.size))
+  claim result == @is_outgrown(groups, top)
 
   is_counted = hierarchy.mark_within(groups, top)
   var added: i128 = 0, observations: i128 = 0
@@ -35,7 +38,18 @@ pub fn Turnover.has_outgrown(self, groups: [Tally], top: Size) -> Bool {
     observations += group.observations
   }
 
-  2 * added > observations
+  outgrows(added, observations)
+}
+
+// The same for every group, in time that's in proportion to their number and not to its square.
+pub fn Turnover.mark_outgrown(self, groups: [Tally]) -> List<Bool> {
+  proved require hierarchy.is_tree(groups)
+  claim result.size == groups.size
+  claim every top in 0..groups.size { result[top] == @is_outgrown(groups, top) }
+
+  added = hierarchy.count_within(groups, List.filled_by(groups.size, at => @added_to(at)))
+  observations = hierarchy.count_within(groups, groups.map(group => Size(group.observations)))
+  List.filled_by(groups.size, top => outgrows(added[top], observations[top]))
 }
 
 // Whether any observation has been taken back since the fit.
@@ -56,6 +70,10 @@ pub spec fn Turnover.has_one_more(self, before: Turnover, group: Size) -> Bool {
   every other: Size {
     @added_to(other) == before.added_to(other) + Int(other == group)
   }
+}
+
+spec fn Turnover.is_outgrown(self, groups: [Tally], top: Int) -> Bool {
+  2 * @added_within(groups, top, groups.size) > observed_within(groups, top, groups.size)
 }
 
 // What's been added in and below `top`, among the first `count` groups.
