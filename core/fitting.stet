@@ -1,6 +1,8 @@
 // Fits every group's settings. Below the root, the observations don't say how they're clustered,
 // and the likely clusters depend on the settings. So a fit first walks at random among the likely
 // ones of both, and keeps scenarios from along the way. Then it climbs to the best settings nearby.
+//
+// A pool is a set of groups that share their settings.
 
 part fitting_scenarios, fitting_start
 
@@ -179,12 +181,12 @@ fn pools_to_fit(groups: [Tally], sharing: Sharing) -> List<List<Size>> {
   proved require hierarchy.is_tree(groups)
   claim are_among(result, groups.size)
 
-  observed = observed_within(groups)
-  pools_of(groups, sharing).filter(pool => pool.any(group => observed[group] >= 2.0))
+  sizes = subtree_sizes(groups)
+  pools_of(groups, sharing).filter(pool => pool.any(group => sizes[group] >= 2.0))
 }
 
 // The observations in and below each group.
-fn observed_within(groups: [Tally]) -> List<F64> {
+fn subtree_sizes(groups: [Tally]) -> List<F64> {
   proved require hierarchy.is_tree(groups)
   claim result.size == groups.size
 

@@ -1,6 +1,10 @@
 // Decides where a fit starts. From settings that are far off, they and the clusters hold each other
 // in place, and can take thousands of rounds to get away. So such settings are dropped, along with
 // the clusters that were seeded under them.
+//
+// A pool either carries on from the last fit, or its settings are only a guess. A guess has to pass
+// two tests. It has to explain the clusters as they stand, which is quick to check. But those were
+// seeded under that very guess, so it also has to predict the observations when they're replayed.
 
 part of fitting
 
@@ -23,54 +27,80 @@ fn choose_start(
   claim hierarchy.is_balanced(groups) and hierarchy.same_observations(groups, old groups)
 
   if has_fixed_clusters(groups) { return }
-  observed = observed_within(groups)
-  is_outgrown = turnover.mark_outgrown(groups)
-  is_fitted = List.filled_by(groups.size, at => earlier.has(at) and not is_outgrown[at])
-
-  // A pool carries on, settled or not, if groups whose fit is up to date have half of its data.
-  var guessed = List<List<Size>>()
-  for pool in pools {
-    (fitted, others) = (pool.filter(at => is_fitted[at]), pool.filter(at => not is_fitted[at]))
-    if fitted.max_by(at => observed[at]) is some(largest)
-        and total_of(fitted, observed) >= total_of(others, observed) {
-      reseed(edit groups, others, groups[largest].settings, edit rng)
-    } else {
-      guessed.push(pool)
-    }
-  }
+  guessed = carry_on(edit groups, pools, mark_up_to_date(groups, earlier, turnover), edit rng)
 
   // One bad guess distorts the clusters of the groups around it, so all the guesses go together.
   if not guessed.all(pool => explains_clusters(groups, pool)) {
     restart(edit groups, guessed, edit rng)
   }
 
-  // Even a little data that's gone may have decided the last fit.
+  // Even a little data that's gone may have decided the last fit, so then no pool is spared this.
   doubted = if turnover.has_lost_any(groups) { pools } else { guessed }
   restart(edit groups, worse_than_neutral(groups, doubted, edit rng), edit rng)
 }
 
-// Gives these groups some settings, and clusters that owe nothing to those that they had.
-fn reseed(edit groups: [Tally], members: [Size], chosen: Settings, edit rng: Rng) {
+// For each group, whether it has a fit that isn't out of date.
+fn mark_up_to_date(groups: [Tally], earlier: Spreads, turnover: Turnover) -> List<Bool> {
+  proved require hierarchy.is_tree(groups)
+  claim result.size == groups.size
+
+  is_outgrown = turnover.mark_outgrown(groups)
+  List.filled_by(groups.size, group => earlier.has(group) and not is_outgrown[group])
+}
+
+// A pool carries on, settled or not, if the groups whose fit is up to date have half of its data.
+// Its other groups then take the largest one's settings. This returns the pools that don't.
+fn carry_on(
+  edit groups: [Tally],
+  pools: [List<Size>],
+  is_up_to_date: [Bool],
+  edit rng: Rng,
+) -> List<List<Size>> {
+  proved require hierarchy.is_balanced(groups) and are_among(pools, groups.size)
+  proved require is_up_to_date.size == groups.size
+  claim hierarchy.is_balanced(groups) and hierarchy.same_observations(groups, old groups)
+  claim are_among(result, groups.size)
+
+  sizes = subtree_sizes(groups)
+  var guessed = List<List<Size>>()
+  for pool in pools {
+    fitted = pool.filter(group => is_up_to_date[group])
+    others = pool.filter(group => not is_up_to_date[group])
+    if fitted.max_by(group => sizes[group]) is some(largest)
+        and sum_over(fitted, sizes) >= sum_over(others, sizes) {
+      // Clusters that were left merged would drag the pool's settings away from what was found.
+      reset(edit groups, others, groups[largest].settings, resamples_to_regrow, edit rng)
+    } else {
+      guessed.push(pool)
+    }
+  }
+
+  guessed
+}
+
+// Drops these pools' settings for the neutral ones. There's nothing in them to keep, so their
+// clusters are left merged, and the fit's first climb grows them back.
+fn restart(edit groups: [Tally], pools: [List<Size>], edit rng: Rng) {
+  proved require hierarchy.is_balanced(groups) and are_among(pools, groups.size)
+  claim hierarchy.is_balanced(groups) and hierarchy.same_observations(groups, old groups)
+
+  for pool in reverse pools {
+    invariant hierarchy.is_balanced(groups) and hierarchy.same_observations(groups, old groups)
+
+    reset(edit groups, pool, neutral, resamples: 0, edit rng)
+  }
+}
+
+// Gives these groups some settings, and merges each category's clusters, which leaves no trace of
+// the settings that they had. Then it resamples each group this many times.
+fn reset(edit groups: [Tally], members: [Size], chosen: Settings, resamples: Size, edit rng: Rng) {
   proved require hierarchy.is_balanced(groups) and every group in members { group < groups.size }
   claim hierarchy.is_balanced(groups) and hierarchy.same_observations(groups, old groups)
 
   set_pool(edit groups, members, chosen)
   for group in members {
     hierarchy.merge_all(edit groups, group, edit rng)
-    for _ in 0..resamples_to_regrow { hierarchy.resample_group(edit groups, group, edit rng) }
-  }
-}
-
-fn restart(edit groups: [Tally], pools: [List<Size>], edit rng: Rng) {
-  proved require hierarchy.is_balanced(groups) and are_among(pools, groups.size)
-  claim hierarchy.is_balanced(groups) and hierarchy.same_observations(groups, old groups)
-
-  // Merging every category's clusters leaves no trace of the old settings.
-  for pool in reverse pools {
-    invariant hierarchy.is_balanced(groups) and hierarchy.same_observations(groups, old groups)
-
-    set_pool(edit groups, pool, neutral)
-    for group in pool { hierarchy.merge_all(edit groups, group, edit rng) }
+    for _ in 0..resamples { hierarchy.resample_group(edit groups, group, edit rng) }
   }
 }
 
@@ -98,11 +128,11 @@ fn worse_than_neutral(groups: [Tally], pools: [List<Size>], edit rng: Rng) -> Li
   if restarted == current { return [] }
   replay = Replay.of(groups, edit rng)
   (kept, dropped) = (replay.scores(current), replay.scores(restarted))
-  pools.filter(pool => total_of(pool, kept) < total_of(pool, dropped) - tolerated_shortfall)
+  pools.filter(pool => sum_over(pool, kept) < sum_over(pool, dropped) - tolerated_shortfall)
 }
 
 // Adds up these groups' numbers.
-fn total_of(members: [Size], numbers: [F64]) -> F64 {
+fn sum_over(members: [Size], numbers: [F64]) -> F64 {
   proved require every group in members { group < numbers.size }
 
   var total = 0.0

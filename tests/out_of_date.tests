@@ -100,7 +100,7 @@ fn path_from(process: Process<Int>, group: Group) -> List<Group> {
   path
 }
 
-fn observed_within(process: Process<Int>, top: Group) -> Int {
+fn count_observed(process: Process<Int>, top: Group) -> Int {
   below = process.all_groups().filter(group => path_from(process, group).has(top))
   below.sum(group => process.totals(group).observations)
 }
@@ -109,7 +109,7 @@ fn observed_within(process: Process<Int>, top: Group) -> Int {
 fn groups_to_fit(process: Process<Int>, sharing: Sharing) -> List<Group> {
   process.all_groups().filter(group => process.all_groups().any(other => {
     is_level = path_from(process, other).size == path_from(process, group).size
-    (other == group or (sharing is :by_depth and is_level)) and observed_within(process, other) >= 2
+    (other == group or (sharing is :by_depth and is_level)) and count_observed(process, other) >= 2
   }))
 }
 
@@ -158,7 +158,7 @@ test "it agrees with a plain list of what's been added" (seed: u8, steps: List<S
     }
 
     expect out_of_date(process) == fitted.filter(top => {
-      2 * added.count(group => path_from(process, group).has(top)) > observed_within(process, top)
+      2 * added.count(group => path_from(process, group).has(top)) > count_observed(process, top)
     })
   }
 }
