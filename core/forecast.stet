@@ -1,7 +1,5 @@
-// Forecasts new categories by simulating a group's next draws many times. With no spreads, the
-// settings count as exact.
-
-part forecast_plans
+// Forecasts new categories by simulating a plan of draws many times. Each run is one Future. With
+// no spreads, the settings count as exact.
 
 import random { Rng }
 import ./future { Future }
@@ -38,16 +36,54 @@ pub fn Estimate.quantile(self, fraction: F64) -> Int {
   @sorted[rank_of(fraction, @sorted.size)]
 }
 
-// Where a quantile is among this many sorted runs. If no earlier run is enough, the last one is.
-fn rank_of(fraction: F64, runs: Runs) -> Int {
-  (runs - 1).partition_point(at => F64(at + 1) / F64(runs) < fraction)
-}
-
 pub data Forecast {
   // Categories that the group doesn't use yet, whether or not another group does.
   new_to_group: Estimate,
   // Those of them that no group has.
   fresh: Estimate,
+}
+
+// How many periods a target takes, over the simulated runs. It has no mean, which can be infinite.
+pub type Wait { runs: Runs, reached: List<Int> }
+
+// The share of the runs that reached the target within the limit.
+pub fn Wait.share_reached(self) -> F64 { F64(@reached.size) / F64(@runs) }
+
+// The fewest periods that were enough for this fraction of the runs, or none if that's not within
+// the limit. Runs that didn't reach the target rank after all that did.
+pub fn Wait.quantile(self, fraction: F64) -> Int? {
+  require 0.0 <= fraction <= 1.0
+  claim if result is some(periods) { @reached.has(periods) }
+
+  @reached.get(rank_of(fraction, @runs))
+}
+
+// Where a quantile is among this many sorted runs. If no earlier run is enough, the last one is.
+fn rank_of(fraction: F64, runs: Runs) -> Int {
+  (runs - 1).partition_point(at => F64(at + 1) / F64(runs) < fraction)
+}
+
+// What one period of a plan would bring a group.
+pub fn simulate_plan(
+  groups: [Tally],
+  spreads: Spreads,
+  plan: [Line],
+  group: Size,
+  runs: Runs,
+  edit rng: Rng,
+) -> Estimate {
+  proved require hierarchy.is_tree(groups) and group < groups.size
+  proved require plans.is_valid(plan, groups.size) and plans.total_of(plan) <= 1 << 56
+  claim result.is_at_most(plans.draws_within(groups, plan, group))
+
+  branch = Branch.of(groups, plan, group)
+  var outcomes = List<Int>()
+  for _ in 0..runs {
+    var future = Future.new(groups, spreads, branch, edit rng)
+    outcomes.push(future.brings(groups, spreads, branch, 1, edit rng).total())
+  }
+
+  Estimate { sorted: outcomes.sorted() }
 }
 
 // A forecast is a plan for one group, with what it borrows and what's fresh counted apart.
@@ -77,7 +113,57 @@ pub fn simulate_draws(
   }
 }
 
+// How many periods of a plan would bring a group the target.
+pub fn simulate_wait(
+  groups: [Tally],
+  spreads: Spreads,
+  plan: [Line],
+  group: Size,
+  target: Int,
+  limit: Int,
+  runs: Runs,
+  edit rng: Rng,
+) -> Wait {
+  proved require hierarchy.is_tree(groups) and group < groups.size
+  proved require plans.is_valid(plan, groups.size) and plans.total_of(plan) * limit <= 1 << 56
+  proved require target >= 0 and limit >= 0
+  claim result.is_at_most(limit) and (target > 0 or result.is_always_zero())
+  claim result.leaves_time_for(target, plans.draws_within(groups, plan, group))
+
+  if target == 0 {
+    var reached = List<Int>()
+    for _ in 0..runs { reached.push(0) }
+    return Wait { runs, reached }
+  }
+
+  if limit == 0 { return Wait { runs, reached: [] } }
+  branch = Branch.of(groups, plan, group)
+  if branch.draws == 0 { return Wait { runs, reached: [] } }
+
+  var reached = List<Int>()
+  for _ in 0..runs {
+    var future = Future.new(groups, spreads, branch, edit rng)
+    periods = future.periods_until(groups, spreads, branch, target, limit, edit rng)
+    if periods is some(needed) { reached.push(needed) }
+  }
+
+  Wait { runs, reached: reached.sorted() }
+}
+
 // No run's outcome is negative, or more than this.
 pub spec fn Estimate.is_at_most(self, limit: Int) -> Bool {
   every outcome in @sorted { 0 <= outcome <= limit }
+}
+
+// No run's periods are negative, or more than this.
+pub spec fn Wait.is_at_most(self, limit: Int) -> Bool {
+  every periods in @reached { 0 <= periods <= limit }
+}
+
+// Every run reached its target, and took no periods.
+pub spec fn Wait.is_always_zero(self) -> Bool { @reached.size == @runs and @is_at_most(0) }
+
+// No run reached the target with fewer draws than that, where each period has this many.
+pub spec fn Wait.leaves_time_for(self, target: Int, draws: Int) -> Bool {
+  every periods in @reached { target <= draws * periods }
 }
