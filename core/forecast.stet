@@ -80,7 +80,7 @@ pub fn simulate_plan(
   var outcomes = List<Int>()
   for _ in 0..runs {
     var future = Future.new(groups, spreads, branch, edit rng)
-    outcomes.push(future.brings(groups, spreads, branch, 1, edit rng).total())
+    outcomes.push(future.brings(1, edit rng).total())
   }
 
   Estimate { sorted: outcomes.sorted() }
@@ -102,7 +102,7 @@ pub fn simulate_draws(
   var new_to_group = List<Int>(), fresh = List<Int>()
   for _ in 0..runs {
     var future = Future.new(groups, spreads, branch, edit rng)
-    gains = future.brings(groups, spreads, branch, 1, edit rng)
+    gains = future.brings(1, edit rng)
     new_to_group.push(gains.total())
     fresh.push(gains.fresh)
   }
@@ -143,7 +143,7 @@ pub fn simulate_wait(
   var reached = List<Int>()
   for _ in 0..runs {
     var future = Future.new(groups, spreads, branch, edit rng)
-    periods = future.periods_until(groups, spreads, branch, target, limit, edit rng)
+    periods = future.periods_until(target, limit, edit rng)
     if periods is some(needed) { reached.push(needed) }
   }
 

@@ -11,10 +11,15 @@ import ./urn { Trail, Urn }
 // `requests` has a trail for each of the branch's members. `lenders` starts with the counted
 // group's parent, and only goes as far up as a request has.
 pub type Future {
+  groups: [Tally],
+  spreads: read Spreads,
+  pub readonly branch: read Branch,
   scenario: Scenario,
-  pub readonly requests: List<Trail>,
+  requests: List<Trail>,
   lenders: List<Lender> = [],
 }
+  claim hierarchy.is_tree(@groups) and @branch.is_among(@groups.size)
+  claim @requests.size == @branch.members.size
 
 // An ancestor of the counted group. Its old clusters and its new ones compete for requests as the
 // two colors of an urn do. Those that go to the new ones are like the draws of an empty group with
@@ -40,8 +45,8 @@ pub fn Gains.total(self) -> Int { @borrowed + @fresh }
 
 // Takes one of the fit's scenarios. With no spreads, they're all the process as it stands.
 pub fn Future.new(groups: [Tally], spreads: Spreads, branch: Branch, edit rng: Rng) -> Future {
-  proved require branch.is_among(groups.size)
-  claim result.requests.size == branch.members.size
+  proved require hierarchy.is_tree(groups) and branch.is_among(groups.size)
+  claim result.branch.draws == branch.draws
 
   scenario: Scenario = rng.below(plausible.scenarios)
   requests = branch.members.map(member => {
@@ -49,37 +54,29 @@ pub fn Future.new(groups: [Tally], spreads: Spreads, branch: Branch, edit rng: R
     Trail.new(opening_urn(state))
   })
 
-  Future { scenario, requests }
+  Future { groups, spreads, branch, scenario, requests }
 }
 
 // What the counted group would have gained after this many periods.
-pub fn Future.brings(
-  edit self,
-  groups: [Tally],
-  spreads: Spreads,
-  branch: Branch,
-  periods: Size,
-  edit rng: Rng,
-) -> Gains {
-  proved require hierarchy.is_tree(groups) and branch.is_among(groups.size)
-  proved require @requests.size == branch.members.size and branch.draws * periods <= 1 << 56
-  claim result.total() <= branch.draws * periods and @requests.size == old @requests.size
+pub fn Future.brings(edit self, periods: Size, edit rng: Rng) -> Gains {
+  proved require @branch.draws * periods <= 1 << 56
+  claim result.total() <= @branch.draws * periods
 
-  counted = branch.members[0].group
-  var requests = @count_requests(branch, periods, edit rng), borrowed = Set<Category>()
+  counted = @branch.members[0].group
+  var requests = @count_requests(periods, edit rng), borrowed = Set<Category>()
   var at = counted, level = 0
   while requests > 0 {
     // A request either borrows at most one category, or is passed on.
-    invariant borrowed.size + requests <= branch.draws * periods
+    invariant borrowed.size + requests <= @branch.draws * periods
     decreases at
 
-    at = groups[at].parent else break
+    at = @groups[at].parent else break
     if level == @lenders.size {
-      @lenders.push(Lender.new(plausible.state_of(groups, spreads, at, @scenario)))
+      @lenders.push(Lender.new(plausible.state_of(@groups, @spreads, at, @scenario)))
     }
 
     requests =
-      @lenders[level].answer(groups[at], groups[counted], requests, edit borrowed, edit rng)
+      @lenders[level].answer(@groups[at], @groups[counted], requests, edit borrowed, edit rng)
     level += 1
   }
 
@@ -90,23 +87,13 @@ pub fn Future.brings(
 // The fewest periods that bring the target, if they're within the limit. This doubles its guess and
 // then halves the gap. A guess may pass the limit, so that a run that reaches its target takes the
 // same steps under any limit.
-pub fn Future.periods_until(
-  edit self,
-  groups: [Tally],
-  spreads: Spreads,
-  branch: Branch,
-  target: Int,
-  limit: Int,
-  edit rng: Rng,
-) -> Size? {
-  proved require hierarchy.is_tree(groups) and branch.is_among(groups.size)
-  proved require @requests.size == branch.members.size and branch.draws * limit <= 1 << 56
-  proved require branch.draws >= 1 and limit >= 1
-  claim if result is some(periods) { periods <= limit and target <= branch.draws * periods }
+pub fn Future.periods_until(edit self, target: Int, limit: Int, edit rng: Rng) -> Size? {
+  proved require @branch.draws >= 1 and limit >= 1 and @branch.draws * limit <= 1 << 56
+  claim if result is some(periods) { periods <= limit and target <= @branch.draws * periods }
 
-  most = (1 << 56) / branch.draws
+  most = (1 << 56) / @branch.draws
   var too_few = 0, enough = 1
-  while @brings(groups, spreads, branch, enough, edit rng).total() < target {
+  while @brings(enough, edit rng).total() < target {
     decreases most - enough
 
     if enough >= limit { return none }
@@ -114,30 +101,26 @@ pub fn Future.periods_until(
   }
 
   while enough - too_few > 1 {
-    invariant 0 <= too_few < enough <= most and @requests.size == branch.members.size
+    invariant 0 <= too_few < enough <= most
     decreases enough - too_few
 
     guess = too_few + (enough - too_few) / 2
-    if @brings(groups, spreads, branch, guess, edit rng).total() < target {
-      too_few = guess
-    } else {
-      enough = guess
-    }
+    if @brings(guess, edit rng).total() < target { too_few = guess } else { enough = guess }
   }
 
   if enough <= limit { enough } else { none }
 }
 
 // How many requests the counted group would have passed up after this many periods.
-fn Future.count_requests(edit self, branch: Branch, periods: Size, edit rng: Rng) -> Size {
-  proved require @requests.size == branch.members.size and branch.draws * periods <= 1 << 56
-  claim result <= branch.draws * periods and @requests.size == old @requests.size
+fn Future.count_requests(edit self, periods: Size, edit rng: Rng) -> Size {
+  proved require @branch.draws * periods <= 1 << 56
+  claim result <= @branch.draws * periods
 
-  var uses = branch.members.map(member => member.draws * periods)
+  var uses = @branch.members.map(member => member.draws * periods)
   for at in reverse 1..uses.size {
-    invariant uses.all(count => count >= 0) and uses[..at].sum() <= branch.draws * periods
+    invariant uses.all(count => count >= 0) and uses[..at].sum() <= @branch.draws * periods
 
-    uses[branch.members[at].parent] += @requests[at].successes(uses[at], edit rng)
+    uses[@branch.members[at].parent] += @requests[at].successes(uses[at], edit rng)
   }
 
   @requests[0].successes(uses[0], edit rng)
