@@ -475,11 +475,11 @@ pub fn Process.forecast_plan(
 ) -> Estimate {
   require @has_group(group)
   claim never panics except [mistaken]
-  claim if plans.fits(lines_of(plan), @groups.size, 1) { mistaken never called }
+  claim if plans.is_allowed(lines_of(plan), @groups.size, 1) { mistaken never called }
   claim result.is_at_most(plans.draws_within(@groups, lines_of(plan), group.index))
 
   lines = lines_of(plan)
-  if not plans.fits(lines, @groups.size, 1) { mistaken() }
+  if not plans.is_allowed(lines, @groups.size, 1) { mistaken() }
   spreads = if assuming is :plausible_settings { @spreads } else { no_spreads }
   forecast.simulate_plan(@groups, spreads, lines, group.index, runs, edit rng)
 }
@@ -499,12 +499,12 @@ pub fn Process.time_to_target(
 ) -> Wait {
   require @has_group(group) and target >= 0 and limit >= 0
   claim never panics except [mistaken]
-  claim if plans.fits(lines_of(plan), @groups.size, limit) { mistaken never called }
+  claim if plans.is_allowed(lines_of(plan), @groups.size, limit) { mistaken never called }
   claim result.is_at_most(limit) and (target > 0 or result.is_always_zero())
   claim result.leaves_time_for(target, plans.draws_within(@groups, lines_of(plan), group.index))
 
   lines = lines_of(plan)
-  if not plans.fits(lines, @groups.size, limit) { mistaken() }
+  if not plans.is_allowed(lines, @groups.size, limit) { mistaken() }
   spreads = if assuming is :plausible_settings { @spreads } else { no_spreads }
   forecast.simulate_wait(@groups, spreads, lines, group.index, target, limit, runs, edit rng)
 }

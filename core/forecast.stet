@@ -73,7 +73,7 @@ pub fn simulate_plan(
   edit rng: Rng,
 ) -> Estimate {
   proved require hierarchy.is_tree(groups) and group < groups.size
-  proved require plans.is_valid(plan, groups.size) and plans.total_of(plan) <= 1 << 56
+  proved require plans.is_valid(plan, groups.size) and plans.total_draws(plan) <= 1 << 56
   claim result.is_at_most(plans.draws_within(groups, plan, group))
 
   branch = Branch.of(groups, plan, group)
@@ -125,7 +125,7 @@ pub fn simulate_wait(
   edit rng: Rng,
 ) -> Wait {
   proved require hierarchy.is_tree(groups) and group < groups.size
-  proved require plans.is_valid(plan, groups.size) and plans.total_of(plan) * limit <= 1 << 56
+  proved require plans.is_valid(plan, groups.size) and plans.total_draws(plan) * limit <= 1 << 56
   proved require target >= 0 and limit >= 0
   claim result.is_at_most(limit) and (target > 0 or result.is_always_zero())
   claim result.leaves_time_for(target, plans.draws_within(groups, plan, group))

@@ -158,8 +158,7 @@ fn Lender.answer(
   if own.uses == 0 { return @opened.successes(requests, edit rng) }
   to_new = @to_new.successes(requests, edit rng)
   choices = @choices.successes(requests - to_new, edit rng)
-  joined_share =
-    F64(@state.uses - @state.clusters) / @state.settings.weight(@state.uses, @state.clusters)
+  joined_share = @state.settings.joined_share(@state.uses, @state.clusters)
   while @chosen < choices {
     category = own.choose_by(joined_share, edit rng)
     if not borrower.has(category) { _ = @lent.get_or_insert(category, @chosen) }

@@ -19,15 +19,15 @@ pub type Branch { pub readonly members: List<Member>, pub readonly draws: Size }
   claim every at in 1..@members.size { @members[at].parent < at }
 
 // Whether a plan is one for this many groups, and has at most 2^56 draws in this many periods.
-pub fn fits(plan: [Line], groups: Size, periods: Int) -> Bool {
+pub fn is_allowed(plan: [Line], groups: Size, periods: Int) -> Bool {
   require periods >= 0
-  claim result == (is_valid(plan, groups) and total_of(plan) * periods <= 1 << 56)
+  claim result == (is_valid(plan, groups) and total_draws(plan) * periods <= 1 << 56)
 
   if not plan.all(((group, draws)) => group < groups and draws >= 0) { return false }
   if periods == 0 { return true }
   var room = (1 << 56) / periods
   for at, (_, draws) in plan {
-    invariant 0 <= room and room == (1 << 56) / periods - total_of(plan[..at])
+    invariant 0 <= room and room == (1 << 56) / periods - total_draws(plan[..at])
 
     if draws > room { return false }
     room -= draws
@@ -43,16 +43,17 @@ pub fn mistaken() -> never {
 
 pub fn Branch.of(groups: [Tally], plan: [Line], counted: Size) -> Branch {
   proved require hierarchy.is_tree(groups) and counted < groups.size
-  proved require is_valid(plan, groups.size) and total_of(plan) <= 1 << 56
+  proved require is_valid(plan, groups.size) and total_draws(plan) <= 1 << 56
   claim result.is_among(groups.size)
-  claim result.draws == draws_within(groups, plan, counted) and result.draws <= total_of(plan)
+  claim result.draws == draws_within(groups, plan, counted) and result.draws <= total_draws(plan)
 
   is_counted = hierarchy.mark_within(groups, counted)
   var planned = List.filled(groups.size, 0), total = 0
   for at, (group, draws) in plan {
     invariant planned.size == groups.size and planned.sum() == total
     invariant planned.all(own => 0 <= own <= total)
-    invariant total == draws_within(groups, plan[..at], counted) and total <= total_of(plan[..at])
+    invariant total == draws_within(groups, plan[..at], counted)
+      and total <= total_draws(plan[..at])
 
     if not is_counted[group] { continue }
     planned[group] += draws
@@ -93,7 +94,7 @@ pub spec fn is_valid(plan: [Line], groups: Int) -> Bool {
   every line in plan { line.0 < groups and line.1 >= 0 }
 }
 
-pub spec fn total_of(plan: [Line]) -> Int { plan.sum(line => line.1) }
+pub spec fn total_draws(plan: [Line]) -> Int { plan.sum(line => line.1) }
 
 // The planned draws in and below a group.
 pub spec fn draws_within(groups: [Tally], plan: [Line], top: Int) -> Int {

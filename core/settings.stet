@@ -58,3 +58,10 @@ internal fn Settings.weight(self, uses: Int, clusters: Int) -> F64 {
 
   F64(uses - clusters) + (1.0 - @discount) * F64(clusters)
 }
+
+// The share of that weight that comes from the uses that joined a cluster, and didn't open one.
+internal fn Settings.joined_share(self, uses: Int, clusters: Int) -> F64 {
+  proved require 0 <= clusters <= uses
+
+  F64(uses - clusters) / @weight(uses, clusters)
+}

@@ -88,7 +88,7 @@ pub fn Tally.choose(self, edit rng: Rng) -> Category {
   proved require @uses > 0
   claim @has(result)
 
-  @choose_by(F64(@uses - @clusters) / @settings.weight(@uses, @clusters), edit rng)
+  @choose_by(@settings.joined_share(@uses, @clusters), edit rng)
 }
 
 // The same, where the uses that joined a cluster have this share of the weight, if there are any.
