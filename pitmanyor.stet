@@ -4,6 +4,10 @@
 // A process is a tree of groups. A draw in a group either repeats one of that group's categories,
 // or passes a request up to its parent, which answers it with a draw of its own. The root answers a
 // request by inventing a category.
+//
+// What's called a request here is a cluster in core/. Each request that a group passes up starts a
+// cluster in that group, and the draws that repeat it join that cluster. So a group has exactly as
+// many clusters as it has made requests.
 
 pub module
 
@@ -251,10 +255,7 @@ pub fn Process.draw(edit self, group: Group, edit rng: Rng) -> Category {
     else return @observe_new(group, edit rng)
   category = @groups[joins_at].choose(edit rng)
   proof hierarchy.root_has_what_is_observed(@groups, category)
-  hierarchy.add_use(edit @groups, group.index, category, :observation, joins_at, edit rng)
-  @turnover.add(group.index)
-  proof hierarchy.same_observations_same_categories(@groups, old @groups, category)
-  prove @groups[group.index].has(category)
+  record(edit @groups, edit @turnover, group.index, category, joins_at, edit rng)
   category
 }
 
@@ -283,11 +284,7 @@ fn Process.observe_known(edit self, group: Group, category: Category, edit rng: 
   claim @turnover.has_one_more(old @turnover, group.index)
 
   joins_at = hierarchy.joining_group_for(@groups, group.index, category, edit rng)
-  hierarchy.add_use(edit @groups, group.index, category, :observation, joins_at, edit rng)
-  @turnover.add(group.index)
-  proof hierarchy.same_observations_same_categories(@groups, old @groups, category)
-  prove @groups[group.index].has(category)
-  proof hierarchy.root_has_what_is_observed(@groups, category)
+  record(edit @groups, edit @turnover, group.index, category, joins_at, edit rng)
 }
 
 // Records an observation of a category that's never been seen, and returns that category.
@@ -299,11 +296,35 @@ pub fn Process.observe_new(edit self, group: Group, edit rng: Rng) -> Category {
   claim @turnover.has_one_more(old @turnover, group.index)
 
   category = Category { id: @next_id }
-  hierarchy.add_use(edit @groups, group.index, category, :observation, root.index, edit rng)
-  @turnover.add(group.index)
-  proof hierarchy.same_observations_same_categories(@groups, old @groups, category)
+  record(edit @groups, edit @turnover, group.index, category, root.index, edit rng)
   @next_id = @next_id.checked_add(1) else out_of_room()
   category
+}
+
+// Counts one observation, whose requests go up as far as the group `joins_at`. This isn't a method,
+// since `observe_new` calls it before the category's identifier counts as issued.
+fn record(
+  edit groups: [Tally],
+  edit turnover: Turnover,
+  group: Size,
+  category: Category,
+  joins_at: Size,
+  edit rng: Rng,
+) {
+  proved require hierarchy.is_balanced(groups) and group < groups.size
+  claim hierarchy.is_balanced(groups) and hierarchy.same_settings(groups, old groups)
+  claim hierarchy.observations_differ(groups, old groups, group, category, 1)
+  claim every other: Category {
+    groups[0].has(other) == (other == category or (old groups)[0].has(other))
+  }
+
+  claim turnover.has_one_more(old turnover, group)
+
+  hierarchy.add_use(edit groups, group, category, :observation, joins_at, edit rng)
+  turnover.add(group)
+  proof hierarchy.same_observations_same_categories(groups, old groups, category)
+  prove groups[group].has(category)
+  proof hierarchy.root_has_what_is_observed(groups, category)
 }
 
 // Takes back one of a group's own observations or draws. The category disappears if that was the
@@ -458,7 +479,7 @@ pub fn Process.forecast(
   claim never panics
   claim result.new_to_group.is_at_most(draws) and result.fresh.is_at_most(draws)
 
-  spreads = if assuming is :plausible_settings { @spreads } else { no_spreads }
+  spreads = @spreads_for(assuming)
   forecast.simulate_draws(@groups, spreads, group.index, draws, runs, edit rng)
 }
 
@@ -480,7 +501,7 @@ pub fn Process.forecast_plan(
 
   lines = lines_of(plan)
   if not plans.is_allowed(lines, @groups.size, 1) { mistaken() }
-  spreads = if assuming is :plausible_settings { @spreads } else { no_spreads }
+  spreads = @spreads_for(assuming)
   forecast.simulate_plan(@groups, spreads, lines, group.index, runs, edit rng)
 }
 
@@ -505,11 +526,18 @@ pub fn Process.time_to_target(
 
   lines = lines_of(plan)
   if not plans.is_allowed(lines, @groups.size, limit) { mistaken() }
-  spreads = if assuming is :plausible_settings { @spreads } else { no_spreads }
+  spreads = @spreads_for(assuming)
   forecast.simulate_wait(@groups, spreads, lines, group.index, target, limit, runs, edit rng)
 }
 
-// With these, every group's settings count as exact.
+// The error that a forecast allows for. With no spreads, every group's settings count as exact.
+fn Process.spreads_for(self, assuming: Assuming) -> read Spreads {
+  match assuming {
+    :plausible_settings => @spreads
+    :exact_settings => no_spreads
+  }
+}
+
 const no_spreads: Spreads = Map()
 
 fn lines_of(plan: [(Group, Int)]) -> List<Line> {
