@@ -1,5 +1,6 @@
 import random { Rng }
 import ./exact_forecast { count_requests, run_exactly }
+import ./frequencies { expect_same_distribution }
 import ./growth
 import ./plausible { Spread, State }
 import ./settings { Settings }
@@ -79,17 +80,8 @@ test "a forecast agrees with following each request, even where long stretches a
 fn expect_like_model(groups: [Tally], spreads: Spreads, group: Size, draws: Size, edit rng: Rng) {
   exact = List.filled_by(4000, _ => run_exactly(groups, group, draws, edit rng))
   found = simulate_draws(groups, spreads, group, draws, 4000, edit rng)
-  expect_alike(found.new_to_group, Estimate { sorted: exact.map(run => run.0).sorted() })
-  expect_alike(found.fresh, Estimate { sorted: exact.map(run => run.1).sorted() })
-}
-
-// Two samples of 4,000 from one distribution differ by more about once in 10,000 times.
-fn expect_alike(first: Estimate, second: Estimate) {
-  for most in first.sorted {
-    (a, b) =
-      (first.sorted.partition_point(n => n <= most), second.sorted.partition_point(n => n <= most))
-    expect (a - b).abs() <= 200
-  }
+  expect_same_distribution(found.new_to_group.sorted, exact.map(run => run.0))
+  expect_same_distribution(found.fresh.sorted, exact.map(run => run.1))
 }
 
 test "runs that didn't reach a target rank after all that did" {

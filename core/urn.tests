@@ -1,4 +1,5 @@
 import random
+import ./frequencies { expect_same_distribution }
 
 const runs = 2000
 
@@ -15,15 +16,13 @@ test "leaping gives the same spread as making every draw" {
     successes
   })
 
-  // Two samples of this size from one distribution differ by more about once in 2,500 times.
   quick = List.filled_by(runs, _ => {
     var trail = Trail.new(urn)
     trail.successes(5000, edit rng)
   })
 
-  for most in Set.of(plain) {
-    expect (quick.count(n => n <= most) - plain.count(n => n <= most)).abs() <= 130
-  }
+  // Samples of one distribution differ by more than this about once in 2,500 times.
+  expect_same_distribution(plain, quick, margin: 2.9)
 }
 
 test "a long tail is counted quickly, however many draws there are" {
@@ -35,15 +34,6 @@ test "a long tail is counted quickly, however many draws there are" {
 test "a chance that rounds to 0 never succeeds" {
   var rng = random.new(1)
   expect failures_before_success(each(0.0, 1e-300), edit rng) is none
-}
-
-// Expects two samples of one size to be as close as those of one distribution nearly always are.
-fn expect_same_spread(first: [Int], second: [Int]) {
-  (a, b) = (first.sorted(), second.sorted())
-  for most in Set.of(a) {
-    gap = a.partition_point(n => n <= most) - b.partition_point(n => n <= most)
-    expect F64(gap.abs()) <= 3.2 * F64(a.size).sqrt()
-  }
 }
 
 test "a trail that overshoots and comes back has the same spread as making every draw" {
@@ -71,7 +61,7 @@ test "a trail that overshoots and comes back has the same spread as making every
 
   for to in 1..stops.size {
     for from in 0..to {
-      expect_same_spread(
+      expect_same_distribution(
         plain.map(run => run[to] - run[from]),
         quick.map(run => run[to] - run[from]),
       )

@@ -2,7 +2,8 @@
 
 import pitmanyor { Assuming, Estimate, Group, Process, Settings, root }
 import random
-import ./helpers { expect_quantiles, outcomes_of }
+import ../core/frequencies { expect_same_distribution }
+import ./helpers { outcomes_of }
 import ./trials { Trial }
 
 // Returns a fitted process with 100 observations in each lowest group, and the first of those.
@@ -165,6 +166,6 @@ test "after a fit, a plan for one group agrees with its forecast" {
   forecast = process.forecast(town, 2000, edit rng, 2000)
   for (group, single) in [(town, forecast.new_to_group), (root, forecast.fresh)] {
     estimate = process.forecast_plan([(town, 2000)], group, edit rng, 2000)
-    expect_quantiles(outcomes_of(single, 2000), fraction => estimate.quantile(fraction))
+    expect_same_distribution(outcomes_of(single, 2000), outcomes_of(estimate, 2000))
   }
 }

@@ -51,17 +51,12 @@ pub fn mixed_tree(history: Int) -> (Process<Text>, List<(Group, Int)>) {
   (process, [(4, 3), (0, 1), (6, 2), (2, 2), (1, 1), (5, 2)].map(((at, n)) => (groups[at], n)))
 }
 
-// Expects a simulation of as many runs as there are real outcomes to have their distribution. Two
-// such samples are this close in all but one of 10,000 tries.
-pub fn expect_quantiles(real: [Int], quantile: fn(F64) -> Int) {
-  sorted = real.sorted()
-  slack = (3.2 * F64(real.size).sqrt()).to_int() else panic("it's a small number")
-  for rank in slack..real.size - slack by 10 {
-    expect sorted[rank - slack] <= quantile(F64(rank) / F64(real.size)) <= sorted[rank + slack]
-  }
-}
-
 // Each run's outcome, in an estimate of this many.
 pub fn outcomes_of(estimate: Estimate, runs: Int) -> List<Int> {
-  List.filled_by(runs, at => estimate.quantile((F64(at) + 0.5) / F64(runs)))
+  fractions_for(runs).map(fraction => estimate.quantile(fraction))
+}
+
+// The fractions whose quantiles are each of this many runs in turn.
+pub fn fractions_for(runs: Int) -> List<F64> {
+  List.filled_by(runs, at => (F64(at) + 0.5) / F64(runs))
 }

@@ -2,7 +2,8 @@
 
 import pitmanyor { Assuming, Estimate, Group, Process, Settings, root }
 import random
-import ./helpers { Services, case_runs, expect_quantiles, mixed_tree, outcomes_of, siblings }
+import ../core/frequencies { expect_same_distribution }
+import ./helpers { Services, case_runs, mixed_tree, outcomes_of, siblings }
 
 fn brings(
   process: Process<Text>,
@@ -72,7 +73,7 @@ test "a plan agrees with making its draws in any order, for every group" {
 
   for at, group in process.all_groups() {
     estimate = brings(process, plan, group, futures.size)
-    expect_quantiles(futures.map(gains => gains[at]), fraction => estimate.quantile(fraction))
+    expect_same_distribution(futures.map(gains => gains[at]), outcomes_of(estimate, futures.size))
   }
 }
 
@@ -86,7 +87,7 @@ test "a plan for one group agrees with its forecast, even where long stretches a
   forecast = process.forecast(town, 3000, edit rng, 1000)
   for (group, single) in [(town, forecast.new_to_group), (root, forecast.fresh)] {
     estimate = brings(process, [(town, 3000)], group, 1000)
-    expect_quantiles(outcomes_of(single, 1000), fraction => estimate.quantile(fraction))
+    expect_same_distribution(outcomes_of(single, 1000), outcomes_of(estimate, 1000))
   }
 }
 

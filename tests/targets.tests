@@ -2,7 +2,8 @@
 
 import pitmanyor { Group, Process, Settings, Wait, root }
 import random
-import ./helpers { Services, case_runs, expect_quantiles, mixed_tree }
+import ../core/frequencies { expect_same_distribution }
+import ./helpers { Services, case_runs, fractions_for, mixed_tree }
 
 fn wait_for(
   process: Process<Text>,
@@ -126,7 +127,8 @@ test "the periods agree with really making each one's draws, for every group" {
 
   for at, group in groups {
     wait = wait_for(process, plan, group, target, limit, real.size)
-    expect_quantiles(real.map(run => run[at]), fraction => wait.quantile(fraction) else limit + 1)
+    simulated = fractions_for(real.size).map(fraction => wait.quantile(fraction) else limit + 1)
+    expect_same_distribution(real.map(run => run[at]), simulated)
   }
 }
 
