@@ -1,53 +1,9 @@
 // Fits settings to data that known settings made.
 
 import pitmanyor { Group, Process, Settings, root }
-import random { Rng }
-
-// Draws from a root's children, and seeds a process that starts with other settings with the
-// results.
-fn seeded(
-  supply: Settings,
-  children: [Settings],
-  draws: Int,
-  start: Settings,
-  edit rng: Rng,
-) -> Process<Int> {
-  var truth = Process<Int>.new(supply), process = Process<Int>.new(start)
-  for settings in children {
-    source = truth.add_group(root, settings)
-    group = process.add_group(root, start)
-    for _ in 0..draws {
-      process.observe(group, truth.draw(source, edit rng).id, edit rng)
-    }
-  }
-
-  process
-}
-
-// The same for three levels. Each region has these towns, and only the towns draw.
-fn seeded_in_regions(
-  supply: Settings,
-  regions: [Settings],
-  towns: [Settings],
-  draws: Int,
-  start: Settings,
-  edit rng: Rng,
-) -> Process<Int> {
-  var truth = Process<Int>.new(supply), process = Process<Int>.new(start)
-  for region_settings in regions {
-    source_region = truth.add_group(root, region_settings)
-    region = process.add_group(root, start)
-    for town_settings in towns {
-      source = truth.add_group(source_region, town_settings)
-      town = process.add_group(region, start)
-      for _ in 0..draws {
-        process.observe(town, truth.draw(source, edit rng).id, edit rng)
-      }
-    }
-  }
-
-  process
-}
+import random
+import ./helpers { usual }
+import ./trials { Trial }
 
 test "a lone root's settings are recovered" {
   discount = each(0.0, 0.3, 0.8)
@@ -63,9 +19,9 @@ test "a lone root's settings are recovered" {
 test "settings that many small groups share are recovered, from either side" {
   set_time_limit(120s)
   start = each(Settings.new(0.0, 0.1), Settings.new(0.95, 1000.0))
-  var rng = random.new(1)
-  var process =
-    seeded(Settings.new(0.6, 20.0), List.filled(100, Settings.new(0.3, 3.0)), 100, start, edit rng)
+  var rng = random.new(1), trial = Trial.new(Settings.new(0.6, 20.0), Settings.new(0.3, 3.0), start)
+  _ = trial.seed([100], 100, edit rng)
+  var process = trial.process
 
   process.fit(edit rng, :by_depth, rounds: 60)
   children = process.all_groups()[1..].map(group => process.settings(group))
@@ -78,7 +34,8 @@ test "groups that are fitted separately keep their differences" {
   set_time_limit(120s)
   var rng = random.new(1)
   children = [0.2, 0.5, 0.8].map(discount => Settings.new(discount, 10.0))
-  var process = seeded(Settings.new(0.6, 20.0), children, 3000, Settings.new(0.5, 1.0), edit rng)
+  var process =
+    Trial.with_children(Settings.new(0.6, 20.0), children, usual(), 3000, edit rng).process
 
   process.fit(edit rng)
   for at, group in process.all_groups()[1..] {
@@ -103,13 +60,16 @@ fn mean_settings(fitted: [Process<Int>], group: Group) -> (F64, F64) {
 test "the settings of three levels are recovered, from either side" {
   set_time_limit(120s)
   start = each(Settings.new(0.0, 0.1), Settings.new(0.95, 1000.0))
-  regions = List.filled(10, Settings.new(0.5, 10.0))
-  towns = List.filled(10, Settings.new(0.3, 5.0))
   var rng = random.new(1), fitted = List<Process<Int>>()
   for _ in 0..data_sets {
-    var process = seeded_in_regions(Settings.new(0.7, 30.0), regions, towns, 100, start, edit rng)
-    process.fit(edit rng, :by_depth, rounds: 60)
-    fitted.push(process)
+    var trial = Trial.new(Settings.new(0.7, 30.0), Settings.new(0.3, 5.0), start)
+    for _ in 0..10 {
+      region = trial.add_group(root, Settings.new(0.5, 10.0), start)
+      _ = trial.seed([10], 100, edit rng, top: region)
+    }
+
+    trial.process.fit(edit rng, :by_depth, rounds: 60)
+    fitted.push(trial.process)
   }
 
   for group in fitted[0].all_groups() {
@@ -128,12 +88,16 @@ test "regions with no observations of their own keep their differences, if fitte
   set_time_limit(120s)
   start = Settings.new(0.5, 1.0)
   regions = [0.2, 0.8].map(discount => Settings.new(discount, 10.0))
-  towns = List.filled(8, Settings.new(0.6, 20.0))
   var rng = random.new(1), fitted = List<Process<Int>>()
   for _ in 0..data_sets {
-    var process = seeded_in_regions(Settings.new(0.7, 30.0), regions, towns, 500, start, edit rng)
-    process.fit(edit rng, rounds: 30)
-    fitted.push(process)
+    var trial = Trial.new(Settings.new(0.7, 30.0), Settings.new(0.6, 20.0), start)
+    for made_by in regions {
+      region = trial.add_group(root, made_by, start)
+      _ = trial.seed([8], 500, edit rng, top: region)
+    }
+
+    trial.process.fit(edit rng, rounds: 30)
+    fitted.push(trial.process)
   }
 
   for at, region in fitted[0].all_groups().filter(group => fitted[0].parent(group) == root) {
@@ -186,25 +150,26 @@ test "a little data is fitted alike, whatever the seed" {
 
 test "large groups are fitted well from a concentration that's far too high" {
   set_time_limit(120s)
-  var rng = random.new(1)
-  children = List.filled(5, Settings.new(0.5, 5.0))
-  start = Settings.new(0.0, 100_000.0)
-  var process = seeded(Settings.new(0.5, 10.0), children, 20_000, start, edit rng)
+  var rng = random.new(1), trial = Trial.usual()
+  trial.start = Settings.new(0.0, 100_000.0)
+  trial.process.set_settings(root, trial.start)
+  child = trial.seed([5], 20_000, edit rng)
+  var process = trial.process
 
   var hurried = copy process
   expect hurried.fit(edit rng, :by_depth, rounds: 1) == :unsettled
 
   expect process.fit(edit rng, :by_depth) == :settled
-  fitted = process.settings(process.all_groups()[1])
+  fitted = process.settings(child)
   expect fitted.discount.is_near(0.5, 0.08) and fitted.concentration.is_near(5.0, 3.0)
 }
 
 test "a fit that's still on its way says so, and later ones carry on from it" {
   set_time_limit(120s)
-  var rng = random.new(1)
-  children = List.filled(3, Settings.new(0.0, 10_000.0))
-  var process = seeded(Settings.new(0.5, 10.0), children, 20_000, Settings.new(0.5, 1.0), edit rng)
-  child = process.all_groups()[1]
+  var rng = random.new(1), trial = Trial.usual()
+  trial.made_by = Settings.new(0.0, 10_000.0)
+  child = trial.seed([3], 20_000, edit rng)
+  var process = trial.process
 
   // The settings that made the data would make about 11,000 requests.
   expect process.fit(edit rng, :by_depth, rounds: 10) == :unsettled
@@ -229,34 +194,36 @@ test "with no requests to guess, a fit settles in one round" {
 
 test "settings that were fitted to a few odd observations are only a guess about many more" {
   set_time_limit(120s)
-  var rng = random.new(1), source = Process<Int>.new(Settings.new(0.5, 10.0))
-  children = List.filled_by(3, _ => source.add_group(root, Settings.new(0.5, 5.0)))
-  var process = copy source
+  var rng = random.new(1), trial = Trial.usual()
+  first = trial.seed([3], 0, edit rng)
+  trial.process = trial.source
+  children = trial.process.all_groups()[1..]
 
   // The groups are so alike that they seem to pass every draw up.
-  for n in 0..3000 { process.observe(children[n % 3], -1 - n % 100, edit rng) }
-  process.fit(edit rng, :by_depth, rounds: 30)
-  expect process.settings(children[0]).concentration > 10_000.0
-
-  for n in 0..3000 { process.withdraw(children[n % 3], -1 - n % 100, edit rng) }
-  for child in children {
-    for _ in 0..20_000 {
-      process.observe(child, source.draw(child, edit rng).id, edit rng)
-    }
+  for n in 0..3000 {
+    trial.process.observe(children[n % 3], -1 - n % 100, edit rng)
   }
 
-  process.fit(edit rng, :by_depth, rounds: 10)
-  expect process.settings(children[0]).concentration.is_near(5.0, 3.0)
-  expect process.settings(children[0]).discount.is_near(0.5, 0.1)
+  trial.process.fit(edit rng, :by_depth, rounds: 30)
+  expect trial.process.settings(first).concentration > 10_000.0
+
+  for n in 0..3000 {
+    trial.process.withdraw(children[n % 3], -1 - n % 100, edit rng)
+  }
+
+  for child in children { trial.feed(child, 20_000, edit rng) }
+  trial.process.fit(edit rng, :by_depth, rounds: 10)
+  expect trial.process.settings(first).concentration.is_near(5.0, 3.0)
+  expect trial.process.settings(first).discount.is_near(0.5, 0.1)
 }
 
 // A restart leaves the root with one use of each category, as if it never repeated any.
 test "a lone child with a long tail doesn't leave the root stuck where a restart put it" {
   set_time_limit(120s)
   var rng = random.new(each(1..=8))
-  start = Settings.new(0.5, 1.0)
-  var process = seeded(Settings.new(0.9, 100.0), [Settings.new(0.9, 50.0)], 20_000, start, edit rng)
+  var trial = Trial.new(Settings.new(0.9, 100.0), Settings.new(0.9, 50.0), usual())
+  _ = trial.seed([1], 20_000, edit rng)
 
-  process.fit(edit rng)
-  expect process.settings(root).concentration < 2000.0
+  trial.process.fit(edit rng)
+  expect trial.process.settings(root).concentration < 2000.0
 }

@@ -1,9 +1,11 @@
 // Judges fits by the exact likelihood of the observations, for a root with two children. A fit only
 // samples the ways that they could be clustered, and this adds up all of them.
 
-import pitmanyor { Process, Settings, Sharing, root }
+import pitmanyor { Settings, Sharing, root }
 import random
+import ./helpers { usual }
 import ./model { ModelGroup }
+import ./trials { Trial }
 
 // How often each of the two children observed one category.
 data Seen { north: Int, south: Int }
@@ -120,16 +122,7 @@ test "a fit ends near a peak of the exact likelihood" {
   var rng = random.new(each(1..=8))
   sharing = each(Sharing.all)
   made_by = List.filled_by(3, _ => Settings.new(0.8 * rng.float(), 1.0 + 10.0 * rng.float()))
-  start = Settings.new(0.5, 1.0)
-  var truth = Process<Int>.new(made_by[0]), process = Process<Int>.new(start)
-  for settings in made_by[1..] {
-    source = truth.add_group(root, settings)
-    group = process.add_group(root, start)
-    for _ in 0..25 {
-      process.observe(group, truth.draw(source, edit rng).id, edit rng)
-    }
-  }
-
+  var process = Trial.with_children(made_by[0], made_by[1..], usual(), 25, edit rng).process
   process.fit(edit rng, sharing)
 
   groups = process.all_groups()

@@ -16,21 +16,18 @@ test "from any guesses, a fit finds the growth that made the data" {
   sharing = Sharing.all[seed % 2]
   var rng = random.new(seed)
   made_by = List.filled_by(2, _ => Settings.new(0.3 + 0.3 * rng.float(), 5.0 + 20.0 * rng.float()))
-  var source = Process<Int>.new(made_by[0]), process = Process<Int>.new(wild_guess(edit rng))
+  var trial = Trial.new(made_by[0], made_by[1], wild_guess(edit rng))
   for _ in 0..4 {
-    origin = source.add_group(root, made_by[1])
-    group = process.add_group(root, wild_guess(edit rng))
-    for _ in 0..8000 {
-      process.observe(group, source.draw(origin, edit rng).id, edit rng)
-    }
+    child = trial.add_child(wild_guess(edit rng))
+    trial.feed(child, 8000, edit rng)
   }
 
-  process.fit(edit rng, sharing)
+  trial.process.fit(edit rng, sharing)
 
   // A discount and a concentration can make up for each other, so they're judged by their effect.
-  for group in process.all_groups()[1..] {
-    expect 0.6 < process.novelty(group) / source.novelty(group) < 1.6
-    expect 0.5 < F64(process.totals(group).requests) / F64(source.totals(group).requests) < 2.0
+  expect trial.has_found_growth(factor: 2)
+  for group in trial.process.all_groups()[1..] {
+    expect 0.6 < trial.process.novelty(group) / trial.source.novelty(group) < 1.6
   }
 }
 
@@ -38,19 +35,16 @@ test "settings that were fitted to the wrong text don't hold back a fit once its
   set_time_limit(120s)
   var rng = random.new(each(1..=3)), trial = Trial.usual()
   _ = trial.seed([2], 4000, edit rng)
-  var Trial { source, process, made_by, start } = trial
-  (origin, group) = (source.add_group(root, made_by), process.add_group(root, start))
+  group = trial.add_child(trial.start)
 
   // No word of the wrong text comes twice, so the fitted settings make each draw a request.
-  for n in 1..=4000 { process.observe(group, -n, edit rng) }
-  process.fit(edit rng, rounds: 10)
-  process.empty_group(group, edit rng)
-  for _ in 0..4000 {
-    process.observe(group, source.draw(origin, edit rng).id, edit rng)
-  }
+  for n in 1..=4000 { trial.process.observe(group, -n, edit rng) }
+  trial.process.fit(edit rng, rounds: 10)
+  trial.process.empty_group(group, edit rng)
+  trial.feed(group, 4000, edit rng)
 
-  process.fit(edit rng, rounds: 10)
-  expect 0.5 < F64(process.totals(group).requests) / F64(source.totals(origin).requests) < 2.0
+  trial.process.fit(edit rng, rounds: 10)
+  expect trial.has_found_growth(factor: 2)
 }
 
 // slow/refits.stet has this at full size.
@@ -64,15 +58,6 @@ test "a guess for a group that's added after a fit doesn't skew the next one" {
   trial.feed(late, 8000, edit rng)
   trial.process.fit(edit rng, :by_depth, rounds: 20)
   expect 1.0 / 1.35 < trial.ratio(late, 80_000, edit rng, runs: 200) < 1.35
-}
-
-// Whether each group below the root makes about as many requests as the source's does. With a few
-// thousand observations, even a long fit in a new process can be out by a factor of 2.
-fn has_found_growth(trial: Trial) -> Bool {
-  trial.process.all_groups()[1..].all(group => {
-    (found, real) = (trial.process.totals(group).requests, trial.source.totals(group).requests)
-    found <= 3 * real and real <= 3 * found
-  })
 }
 
 type Occasion = before_any_fit | new_group | one_group_again | every_group_again
@@ -97,7 +82,7 @@ test "whenever a guess is given, and for whichever groups, a fit finds the growt
 
   trial.feed(group, 3000, edit rng)
   trial.process.fit(edit rng, sharing, rounds: 10)
-  expect has_found_growth(trial)
+  expect trial.has_found_growth()
 }
 
 // The settings that best explain the root's uses as they stand.
@@ -135,7 +120,7 @@ test "a late group takes up what the fit found for its level, and doesn't set th
 test "a right guess is kept, however far it is from where a fit would restart" {
   var rng = random.new(each(1..=3)), trial = with_right_guess(edit rng)
   trial.process.fit(edit rng, each(Sharing.all), rounds: 2)
-  expect has_found_growth(trial)
+  expect trial.has_found_growth()
 }
 
 // slow/refits.stet has this at full size.
@@ -149,7 +134,7 @@ test "a wrong text that every group had doesn't spoil the next fit, however it's
 
   for group in trial.process.all_groups()[1..] { trial.feed(group, 5000, edit rng) }
   trial.process.fit(edit rng, sharing, rounds: 10)
-  expect has_found_growth(trial)
+  expect trial.has_found_growth()
     and 1.0 / 1.5 < trial.ratio(first, 50_000, edit rng, runs: 200) < 1.5
 }
 
@@ -200,7 +185,7 @@ test "whatever was fitted and then taken out, the next fit finds the growth in w
 
   for group in replaced { trial.feed(group, 3000, edit rng) }
   trial.process.fit(edit rng, sharing, rounds: 10)
-  expect has_found_growth(trial)
+  expect trial.has_found_growth()
 }
 
 test "a fit doesn't carry on from a wrong text that was only withdrawn, with nothing added" {
@@ -213,7 +198,7 @@ test "a fit doesn't carry on from a wrong text that was only withdrawn, with not
 
   for (group, label) in wrong { trial.process.withdraw(group, label, edit rng) }
   trial.process.fit(edit rng, :by_depth, rounds: 5)
-  expect has_found_growth(trial) and trial.ratio(first, 40_000, edit rng, runs: 200) < 1.5
+  expect trial.has_found_growth() and trial.ratio(first, 40_000, edit rng, runs: 200) < 1.5
 }
 
 test "a fit still carries on after some of the right text has come and gone" {
@@ -225,5 +210,5 @@ test "a fit still carries on after some of the right text has come and gone" {
   extras = List.filled_by(each(1, 3000), _ => trial.process.draw(first, edit rng))
   for category in extras { trial.process.withdraw_category(first, category, edit rng) }
   trial.process.fit(edit rng, sharing, rounds: 2)
-  expect has_found_growth(trial)
+  expect trial.has_found_growth()
 }

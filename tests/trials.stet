@@ -1,4 +1,6 @@
-// Judges forecasts by what then happens. It's shared by ranges.tests and the measurements in slow/.
+// Seeds a process with the draws of a source whose settings are known, and judges its fits and
+// forecasts by that source. It's shared by the tests, test/scale.stet and the measurements in
+// slow/.
 
 import pitmanyor { Estimate, Forecast, Group, Process, Settings, Sharing, Wait, root }
 import random { Rng }
@@ -16,26 +18,50 @@ pub fn Trial.usual() -> Trial {
   Trial.new(Settings.new(0.5, 10.0), Settings.new(0.5, 5.0), Settings.new(0.5, 1.0))
 }
 
-// Adds levels to the tree, with this many children for each group above. Each lowest group gets
+// A root whose children differ. Each has one of these settings, and gets these observations.
+pub fn Trial.with_children(
+  supply: Settings,
+  children: [Settings],
+  start: Settings,
+  observations: Int,
+  edit rng: Rng,
+) -> Trial {
+  var trial = Trial.new(supply, children[0], start)
+  for made_by in children {
+    child = trial.add_group(root, made_by, start)
+    trial.feed(child, observations, edit rng)
+  }
+
+  trial
+}
+
+// Adds levels below `top`, with this many children for each group above. Each lowest group gets
 // these observations, and the first of those groups is returned.
-pub fn Trial.seed(edit self, children: [Int], observations: Int, edit rng: Rng) -> Group {
-  var lowest: List<Group> = [root]
+pub fn Trial.seed(
+  edit self,
+  children: [Int],
+  observations: Int,
+  edit rng: Rng,
+  top: Group = root,
+) -> Group {
+  var lowest: List<Group> = [top]
   for count in children {
-    lowest = lowest.flat_map(parent => List.filled_by(count, _ => {
-      _ = @source.add_group(parent, @made_by)
-      @process.add_group(parent, @start)
-    }))
+    lowest =
+      lowest.flat_map(parent => List.filled_by(count, _ => @add_group(parent, @made_by, @start)))
   }
 
   for group in lowest { @feed(group, observations, edit rng) }
   lowest[0]
 }
 
-// Adds a child to both roots, with this guess for the process.
-pub fn Trial.add_child(edit self, guess: Settings) -> Group {
-  _ = @source.add_group(root, @made_by)
-  @process.add_group(root, guess)
+// Adds a group to the source with the settings that make its data, and to the process with a guess.
+pub fn Trial.add_group(edit self, parent: Group, made_by: Settings, guess: Settings) -> Group {
+  _ = @source.add_group(parent, made_by)
+  @process.add_group(parent, guess)
 }
+
+// The same for a child of the root that's like the others.
+pub fn Trial.add_child(edit self, guess: Settings) -> Group { @add_group(root, @made_by, guess) }
 
 // Has a group observe this many more of the source's draws.
 pub fn Trial.feed(edit self, group: Group, observations: Int, edit rng: Rng) {
@@ -74,6 +100,15 @@ pub fn Trial.take_all_out(edit self, removal: Removal, edit rng: Rng) {
 
     if removal is not :withdrawn { @process.empty_group(group, edit rng) }
   }
+}
+
+// Whether each group below the root makes about as many requests as the source's does. With a few
+// thousand observations, even a long fit in a new process can be out by a factor of 2.
+pub fn Trial.has_found_growth(self, factor: Int = 3) -> Bool {
+  @process.all_groups()[1..].all(group => {
+    (found, real) = (@process.totals(group).requests, @source.totals(group).requests)
+    found < factor * real and real < factor * found
+  })
 }
 
 // The process's mean for what these draws would bring a group, over the source's own.
