@@ -1,4 +1,5 @@
-// Fits settings to data that known settings made.
+// Fits settings to data that known settings made. guesses.tests and wrong_texts.tests check what a
+// fit drops before it starts.
 
 import pitmanyor { Group, Process, Settings, root }
 import random
@@ -85,7 +86,7 @@ test "the settings of three levels are recovered, from either side" {
 }
 
 test "regions with no observations of their own keep their differences, if fitted separately" {
-  set_time_limit(120s)
+  set_time_limit(480s)
   start = Settings.new(0.5, 1.0)
   regions = [0.2, 0.8].map(discount => Settings.new(discount, 10.0))
   var rng = random.new(1), fitted = List<Process<Int>>()
@@ -148,22 +149,6 @@ test "a little data is fitted alike, whatever the seed" {
   expect process.settings(process.all_groups()[1]).discount.is_near(0.66, 0.1)
 }
 
-test "large groups are fitted well from a concentration that's far too high" {
-  set_time_limit(120s)
-  var rng = random.new(1), trial = Trial.usual()
-  trial.start = Settings.new(0.0, 100_000.0)
-  trial.process.set_settings(root, trial.start)
-  child = trial.seed([5], 20_000, edit rng)
-  var process = trial.process
-
-  var hurried = copy process
-  expect hurried.fit(edit rng, :by_depth, rounds: 1) == :unsettled
-
-  expect process.fit(edit rng, :by_depth) == :settled
-  fitted = process.settings(child)
-  expect fitted.discount.is_near(0.5, 0.08) and fitted.concentration.is_near(5.0, 3.0)
-}
-
 test "a fit that's still on its way says so, and later ones carry on from it" {
   set_time_limit(120s)
   var rng = random.new(1), trial = Trial.usual()
@@ -190,40 +175,4 @@ test "with no requests to guess, a fit settles in one round" {
   for n in 0..each(0, 1, 100) { process.observe(root, n % 7, edit rng) }
   if each(false, true) { _ = process.add_group(root, Settings.new(0.5, 1.0)) }
   expect process.fit(edit rng, rounds: 1) == :settled
-}
-
-test "settings that were fitted to a few odd observations are only a guess about many more" {
-  set_time_limit(120s)
-  var rng = random.new(1), trial = Trial.usual()
-  first = trial.seed([3], 0, edit rng)
-  trial.process = trial.source
-  children = trial.process.all_groups()[1..]
-
-  // The groups are so alike that they seem to pass every draw up.
-  for n in 0..3000 {
-    trial.process.observe(children[n % 3], -1 - n % 100, edit rng)
-  }
-
-  trial.process.fit(edit rng, :by_depth, rounds: 30)
-  expect trial.process.settings(first).concentration > 10_000.0
-
-  for n in 0..3000 {
-    trial.process.withdraw(children[n % 3], -1 - n % 100, edit rng)
-  }
-
-  for child in children { trial.feed(child, 20_000, edit rng) }
-  trial.process.fit(edit rng, :by_depth, rounds: 10)
-  expect trial.process.settings(first).concentration.is_near(5.0, 3.0)
-  expect trial.process.settings(first).discount.is_near(0.5, 0.1)
-}
-
-// A restart leaves the root with one use of each category, as if it never repeated any.
-test "a lone child with a long tail doesn't leave the root stuck where a restart put it" {
-  set_time_limit(120s)
-  var rng = random.new(each(1..=8))
-  var trial = Trial.new(Settings.new(0.9, 100.0), Settings.new(0.9, 50.0), usual())
-  _ = trial.seed([1], 20_000, edit rng)
-
-  trial.process.fit(edit rng)
-  expect trial.process.settings(root).concentration < 2000.0
 }

@@ -35,6 +35,17 @@ pub fn Trial.with_children(
   trial
 }
 
+// Three seeded children, in a process whose guesses are the source's settings. They pass most of
+// their draws up, so a fit that restarted would take hundreds of rounds.
+pub fn Trial.with_right_guess(edit rng: Rng) -> Trial {
+  var trial = Trial.usual()
+  trial.made_by = Settings.new(0.0, 10_000.0)
+  trial.start = trial.made_by
+  trial.process.set_settings(root, trial.source.settings(root))
+  _ = trial.seed([3], 10_000, edit rng)
+  trial
+}
+
 // Adds levels below `top`, with this many children for each group above. Each lowest group gets
 // these observations, and the first of those groups is returned.
 pub fn Trial.seed(
