@@ -1,5 +1,5 @@
-// Takes a large process through its whole life, and prints how long each stage took. Generated
-// tests are too small to reach big clusters, deep weight trees or long chains of groups.
+// Runs the built package at sizes that generated tests can't reach, and prints how long each stage
+// took. It has five jobs, which `main` lists. The last three also fail if they're too slow.
 
 import pitmanyor { Category, Group, Process, Settings, root }
 import random { Rng }
@@ -32,7 +32,8 @@ fn check_totals(process: Process<Int>) {
   }
 }
 
-fn wide_tree(edit rng: Rng) {
+// Takes a tree of 111 groups through its whole life, with big clusters and deep weight trees.
+fn check_million_draws(edit rng: Rng) {
   var process = Process<Int>.new(Settings.new(0.8, 100.0)), towns = List<Group>()
   for _ in 0..10 {
     region = process.add_group(root, Settings.new(0.8, 50.0))
@@ -88,8 +89,8 @@ fn wide_tree(edit rng: Rng) {
   check(process.all_groups().all(group => process.category_count(group) == 0), "nothing is left")
 }
 
-// The chance of a request climbing this far is too small for a float.
-fn deep_chain(edit rng: Rng) {
+// In a chain of 10,000 groups, the chance of a request reaching the root is too small for a float.
+fn check_deep_chain(edit rng: Rng) {
   settings = Settings.new(0.1, 0.1)
   var process = Process<Int>.new(settings), leaf = root
   for _ in 0..10_000 { leaf = process.add_group(leaf, settings) }
@@ -107,7 +108,8 @@ fn deep_chain(edit rng: Rng) {
   })
 }
 
-fn eight_services(edit rng: Rng) {
+// A plan and a target, for eight fitted groups of 20,000.
+fn check_speed_of_plans(edit rng: Rng) {
   var trial = Trial.usual()
   _ = trial.seed([8], 20_000, edit rng)
   trial.process.fit(edit rng, :by_depth)
@@ -131,8 +133,9 @@ fn eight_services(edit rng: Rng) {
   check((brought - 200).abs() <= 5, "the median time brings about the target")
 }
 
-// The second of these settings makes most draws fresh, which is the most work for each.
-fn one_of_two_children(edit rng: Rng) {
+// Empties a group of a million draws. The second of these settings makes most draws fresh, which is
+// the most work for each.
+fn check_speed_of_emptying(edit rng: Rng) {
   for settings in [Settings.new(0.5, 1.0), Settings.new(0.99, 1000.0)] {
     var process = Process<Int>.new(settings), taken = 0
     (busy, _) = (process.add_group(root, settings), process.add_group(root, settings))
@@ -174,7 +177,8 @@ fn check_long_forecast(process: Process<Int>, group: Group, ahead: Size, edit rn
   }
 }
 
-fn long_forecasts(edit rng: Rng) {
+// Forecasts of 10^6 to 2^56 draws, where much of what comes is new.
+fn check_speed_of_forecasts(edit rng: Rng) {
   for (discount, ahead) in [(0.8, 1_000_000), (0.8, 100_000_000), (0.5, 1_000_000_000)] {
     (process, last) = nearly_emptied(discount, edit rng)
     check_long_forecast(process, last, ahead, edit rng)
@@ -192,9 +196,9 @@ fn long_forecasts(edit rng: Rng) {
 
 fn main() {
   var rng = random.new(1)
-  wide_tree(edit rng)
-  deep_chain(edit rng)
-  eight_services(edit rng)
-  one_of_two_children(edit rng)
-  long_forecasts(edit rng)
+  check_million_draws(edit rng)
+  check_deep_chain(edit rng)
+  check_speed_of_plans(edit rng)
+  check_speed_of_emptying(edit rng)
+  check_speed_of_forecasts(edit rng)
 }
