@@ -1,5 +1,5 @@
 // Counts how often the ranges of a plan and of a target hold, after a fit with the default rounds.
-// README.md's table for plans is what this prints.
+// MEASUREMENTS.md's table for plans is what this prints.
 
 import parallel
 import pitmanyor { Assuming, root }

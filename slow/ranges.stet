@@ -1,5 +1,5 @@
-// Counts how often a range holds after a fit with the default rounds. README.md's table of ranges
-// is what this prints. It takes about ten minutes on four cores.
+// Counts how often a range holds after a fit with the default rounds. MEASUREMENTS.md's table of
+// ranges is what this prints. It takes about ten minutes on four cores.
 
 import parallel
 import pitmanyor { Sharing }

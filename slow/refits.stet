@@ -1,5 +1,5 @@
 // Fits a process again after it has changed, and compares a long forecast with the source's own.
-// README.md's table of later fits is what this prints. It takes a few minutes on four cores.
+// MEASUREMENTS.md's table of later fits is what this prints. It takes a few minutes on four cores.
 
 import parallel
 import pitmanyor { Group, Settings, Sharing }

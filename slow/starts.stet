@@ -1,5 +1,5 @@
 // Fits five groups of 20,000 observations from several starts, and compares the first one's mean
-// forecast with the source's own. README.md's figures for starts are what this prints.
+// forecast with the source's own. MEASUREMENTS.md's figures for starts are what this prints.
 
 import parallel
 import pitmanyor { Settings }

@@ -1,5 +1,5 @@
 // Counts how often a long forecast's range holds, after many tiny groups are fitted by depth.
-// README.md's table for tiny groups is what this prints. It takes about three minutes on four
+// MEASUREMENTS.md's table for tiny groups is what this prints. It takes about three minutes on four
 // cores.
 
 import parallel

@@ -1,6 +1,6 @@
 // Checks the README's advice on seeding, at a real size. It draws from a process, seeds another
-// with the results in some order, and compares the chances that the two then give. The README's
-// table is what this prints.
+// with the results in some order, and compares the chances that the two then give. The table for
+// resampling in MEASUREMENTS.md is what this prints.
 
 import pitmanyor { Group, Process, Settings, root }
 import random { Rng }

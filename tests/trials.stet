@@ -13,7 +13,7 @@ pub fn Trial.new(supply: Settings, made_by: Settings, start: Settings) -> Trial 
   Trial { source: Process.new(supply), process: Process.new(start), made_by, start }
 }
 
-// The settings that README.md's measurements use.
+// The settings that most of MEASUREMENTS.md uses.
 pub fn Trial.usual() -> Trial {
   Trial.new(Settings.new(0.5, 10.0), Settings.new(0.5, 5.0), Settings.new(0.5, 1.0))
 }
