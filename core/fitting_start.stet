@@ -84,11 +84,7 @@ fn restart(edit groups: [Tally], pools: [List<Size>], edit rng: Rng) {
   proved require hierarchy.is_balanced(groups) and are_among(pools, groups.size)
   claim hierarchy.is_balanced(groups) and hierarchy.same_observations(groups, old groups)
 
-  for pool in reverse pools {
-    invariant hierarchy.is_balanced(groups) and hierarchy.same_observations(groups, old groups)
-
-    reset(edit groups, pool, neutral, resamples: 0, edit rng)
-  }
+  for pool in reverse pools { reset(edit groups, pool, neutral, resamples: 0, edit rng) }
 }
 
 // Gives these groups some settings, and merges each category's clusters, which leaves no trace of
