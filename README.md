@@ -6,7 +6,7 @@ A *process* is a tree of *groups*, such as books or services. A draw in a group 
 Each group has two *settings*. Its discount, from 0 up to 1, sets how long the tail is. Its concentration, which has to be above minus the discount, sets how much variety there is from the start. This page writes them as a pair, such as (0.5, 1).
 
 ## An example
-Add the package to your program with `stet add path/to/this/folder local/pitmanyor`. You needn't write any proofs to release that program. Stet proves some of the package's claims again, so adding it takes about 50 seconds on four cores, and your first release about 15.
+Add the package to your program with `stet add path/to/this/folder local/pitmanyor`. You needn't write any proofs to release that program. Stet proves some of the package's claims again, so adding it takes a minute or so on four cores, and your first release about 15 seconds.
 
 ```stet
 import local/pitmanyor { Process, Settings, root }
